@@ -1,0 +1,108 @@
+// One rendition's sliding window: which parts and segments its playlist lists, and which part it
+// hints at.
+import ./media { Announcement, Number, Seconds }
+
+pub type Capacity = Int where it >= 1
+
+pub data Limits {
+  capacity: Capacity,       // in whole segments, counting gaps
+  part_target: Seconds,     // the longest part
+  segment_target: Seconds,  // the longest segment, once that's rounded to whole seconds
+}
+
+pub data Part { number: Number, segment: Number, length: Seconds, is_independent: Bool }
+pub data Segment { number: Number, length: Seconds }
+
+// Players only fetch parts near the live edge, so only this many whole segments keep theirs.
+const segments_with_parts = 3
+
+pub type Window {
+  pub readonly limits: Limits,
+  pub readonly segments: List<Segment> = [],
+  pub readonly parts: List<Part> = [],
+  // The preload hint refers to these: the next part, and the open segment that it's expected in.
+  pub readonly next_part: Number = 0,
+  pub readonly next_segment: Number = 0,
+}
+  // A window never holds more than the configured number of whole segments.
+  claim @segments.size <= @limits.capacity
+
+  // Segment numbers count up by one, to just below the open segment's.
+  claim every i, segment in @segments { segment.number == @next_segment - @segments.size + i }
+
+  // Part numbers strictly increase, and the hinted part isn't listed.
+  claim every i in 1..@parts.size { @parts[i - 1].number < @parts[i].number }
+  claim every part in @parts { part.number < @next_part and part.segment <= @next_segment }
+
+  // No number is ever handed out again.
+  claim every method {
+    @next_part >= old @next_part and @next_segment >= old @next_segment
+  }
+
+// Why an announcement can't go in the playlist.
+pub table Refusal | message: LogLine {
+  wrong_number    | "its number isn't the next one"
+  bad_part_length | "its length is zero or less, or is over the part target"
+  long_segment    | "it makes the segment longer than the segment target"
+  empty_segment   | "the segment has no parts"
+}
+
+pub fn Window.new(limits: Limits) -> Window { Window { limits } }
+
+// The number of the oldest whole segment, or of the open one if there are none.
+pub fn Window.first_segment(self) -> Int { @next_segment - @segments.size }
+
+pub fn Window.parts_of(self, segment: Number) -> List<Part> {
+  @parts.filter(part => part.segment == segment)
+}
+
+fn Window.open_length(self) -> Seconds { @parts_of(@next_segment).sum(part => part.length) }
+
+// Lists what a segmenter has announced, or fails with a Refusal and changes nothing.
+pub fn Window.add(edit self, announcement: Announcement) {
+  // Nothing is listed but what was listed before, and what has just been announced.
+  claim every part in @parts {
+    (old @parts).has(part) or announcement == :part(part.number, part.length, part.is_independent)
+  }
+
+  claim every segment in @segments {
+    (old @segments).has(segment) or announcement == :segment(segment.number)
+  }
+
+  // What's accepted is listed, and has a higher number than anything before it.
+  claim if succeeds and announcement is :part(number, _, _) {
+    @parts.last()?.number == number and number >= old @next_part
+  }
+
+  claim if succeeds and announcement is :segment(number) {
+    @segments.last()?.number == number and number >= old @next_segment
+  }
+
+  claim if fails { identical(self, old self) }
+
+  match announcement {
+    :part(number, length, is_independent) => {
+      if number != @next_part { fail Refusal.wrong_number }
+      if not (0 < length <= @limits.part_target) { fail Refusal.bad_part_length }
+      if @open_length() + length >= @limits.segment_target + 0.5 { fail Refusal.long_segment }
+      @parts.push(Part { number, segment: @next_segment, length, is_independent })
+      @next_part += 1
+    }
+    :segment(number) => {
+      if number != @next_segment { fail Refusal.wrong_number }
+      length = @open_length()
+      if length == 0 { fail Refusal.empty_segment }
+      @close_segment(length)
+    }
+  }
+}
+
+// Makes the open segment a whole one, and slides the window.
+fn Window.close_segment(edit self, length: Seconds) {
+  if @segments.size == @limits.capacity { _ = @segments.remove(0) }
+  @segments.push(Segment { number: @next_segment, length })
+  @next_segment += 1
+
+  first_with_parts = @next_segment - min(@segments.size, segments_with_parts)
+  @parts.retain(part => part.segment >= first_with_parts)
+}
