@@ -1,0 +1,52 @@
+import ./samples { add_segments, window_after }
+
+test "a new playlist has only a hint at the first part" {
+  expect of_window(window_after([])) == """
+    #EXTM3U
+    #EXT-X-VERSION:6
+    #EXT-X-TARGETDURATION:2
+    #EXT-X-SERVER-CONTROL:PART-HOLD-BACK=1.5
+    #EXT-X-PART-INF:PART-TARGET=0.5
+    #EXT-X-MEDIA-SEQUENCE:0
+    #EXT-X-PRELOAD-HINT:TYPE=PART,URI="part-0.ts"
+
+    """
+}
+
+test "parts come before their segment, and the hint comes last" {
+  window = window_after(["part 0 0.5 independent", "part 1 0.25", "segment 0", "part 2 0.5"])
+  expect of_window(window).ends_with("""
+    #EXT-X-PART:DURATION=0.5,URI="part-0.ts",INDEPENDENT=YES
+    #EXT-X-PART:DURATION=0.25,URI="part-1.ts"
+    #EXTINF:0.75,
+    segment-0.ts
+    #EXT-X-PART:DURATION=0.5,URI="part-2.ts"
+    #EXT-X-PRELOAD-HINT:TYPE=PART,URI="part-3.ts"
+
+    """)
+}
+
+test "the media sequence is the oldest segment's number" {
+  var window = window_after([])
+  add_segments(edit window, 5)
+  lines = of_window(window).lines().map(line => copy line)
+  expect lines.has("#EXT-X-MEDIA-SEQUENCE:3")
+  expect lines.filter(line => not line.starts_with("#")) == ["segment-3.ts", "segment-4.ts"]
+}
+
+test "the index names each rendition's playlist" {
+  high = Rendition { name: "720p", bandwidth: 3_000_000 }
+  low = Rendition { name: "audio", bandwidth: 96_000 }
+  expect index([high, low]) == """
+    #EXTM3U
+    #EXT-X-STREAM-INF:BANDWIDTH=3000000
+    720p/playlist.m3u8
+    #EXT-X-STREAM-INF:BANDWIDTH=96000
+    audio/playlist.m3u8
+
+    """
+}
+
+test "a name can't leave the folder or break a playlist" {
+  expect Name.of(each("", "..", "a/b", "a b", "a\nb", "index.m3u8", "é")) is none
+}
