@@ -1,6 +1,6 @@
 // One rendition's sliding window: which parts and segments its playlist lists, and which part it
 // hints at.
-import ./media { Announcement, Number, Seconds }
+import ./media { Announcement, MediaFile, Number, Seconds }
 
 pub type Capacity = Int where it >= 1
 
@@ -31,7 +31,9 @@ pub type Window {
   claim every i, segment in @segments { segment.number == @next_segment - @segments.size + i }
 
   // Part numbers strictly increase, and the hinted part isn't listed.
-  claim every i in 1..@parts.size { @parts[i - 1].number < @parts[i].number }
+  claim every later in 0..@parts.size {
+    every earlier in 0..later { @parts[earlier].number < @parts[later].number }
+  }
   claim every part in @parts { part.number < @next_part and part.segment <= @next_segment }
 
   // No number is ever handed out again.
@@ -105,4 +107,38 @@ fn Window.close_segment(edit self, length: Seconds) {
 
   first_with_parts = @next_segment - min(@segments.size, segments_with_parts)
   @parts.retain(part => part.segment >= first_with_parts)
+}
+
+// Whether this window's playlist lists the file.
+pub spec fn Window.lists(self, file: MediaFile) -> Bool {
+  match file {
+    :part(number) => @parts.any(part => part.number == number)
+    :segment(number) => @segments.any(segment => segment.number == number)
+  }
+}
+
+// Whether the file belongs to the segment that the preload hint refers to, or to a later one.
+pub spec fn Window.hints_at(self, file: MediaFile) -> Bool {
+  match file {
+    :part(number) => number >= @next_part
+      or @parts.any(part => part.number == number and part.segment == @next_segment)
+    :segment(number) => number >= @next_segment
+  }
+}
+
+// Whether the window has slid past the file.
+pub fn Window.has_expired(self, file: MediaFile) -> Bool {
+  claim if result { not @hints_at(file) and not @lists(file) }
+
+  // Every other segment does expire.
+  claim if file is :segment(_) { result or @hints_at(file) or @lists(file) }
+
+  match file {
+    :part(number) => number < (@parts.first()?.number else @next_part)
+    :segment(number) => {
+      spec position = number - @first_segment()
+      prove if 0 <= position < @segments.size { @segments[position].number == number }
+      number < @first_segment()
+    }
+  }
 }

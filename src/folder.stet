@@ -1,0 +1,50 @@
+// A rendition's folder, where the segmenter writes media files and the packager writes the
+// playlist.
+import io
+import logging
+import ./media { MediaFile }
+import ./playlist { Name }
+import ./window { Window }
+
+pub type Folder { pub readonly path: Path }
+
+pub fn Folder.create(out: Path, name: Name) -> Folder {
+  folder = Folder { path: "{out}/{name}" }
+  io.make_folders(folder.path)
+  folder
+}
+
+// Replaces the playlist, and then removes the files that have expired.
+//
+// Until the new playlist is in place, players still see the old one's preload hint. After a burst
+// of announcements, the window may already have slid past the segment that it refers to. So that
+// segment is held until the save has succeeded.
+pub fn Folder.publish(self, window: Window) {
+  claim before Folder.remove(_, file) {
+    Folder.save_playlist(window: window) returned _
+      and not window.hints_at(file)
+      and not window.lists(file)
+  }
+
+  @save_playlist(window)
+  for file in @media_files() {
+    if window.has_expired(file) { @remove(file) }
+  }
+}
+
+fn Folder.save_playlist(self, window: Window) {
+  io.save("{@path}/{playlist.file_name}", playlist.of_window(window))
+}
+
+// Going by what's on disk also clears away files that a segmenter wrote and never announced.
+fn Folder.media_files(self) -> List<MediaFile> {
+  io.list_names(@path).filter_map(name => MediaFile.of_name(name))
+}
+
+// A file that stays does players no harm, and the next publish tries it again.
+fn Folder.remove(self, file: MediaFile) {
+  io.remove("{@path}/{file.name()}", durable: false) catch e {
+    if e.reason is :canceled { return }
+    logging.warn("can't remove an expired file", [("error", "{e}")])
+  }
+}

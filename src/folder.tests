@@ -1,0 +1,66 @@
+import system { FakeDisk, FakeLog }
+import ./samples { add_segments, tell, window_after }
+
+with Fs, Disk, FileInfo, FileControl = FakeDisk.new(), Log = FakeLog.new()
+
+fn folder_with(names: [Str]) -> Folder {
+  folder = Folder.create("live", "hd")
+  for name in names { io.save("live/hd/{name}", "media") }
+  folder
+}
+
+fn media_names() -> List<Text> {
+  io.list_names("live/hd").filter(name => name.ends_with(".ts"))
+}
+
+test "publishing removes what has expired, and nothing else" {
+  folder = folder_with(["part-1.ts", "part-2.ts", "part-4.ts", "part-9.ts", "poster.ts"])
+  for number in 0..3 { io.save("live/hd/segment-{number}.ts", "media") }
+  var window = window_after([], capacity: 1)
+  add_segments(edit window, 2)
+
+  folder.publish(window)
+  expect io.read_text("live/hd/playlist.m3u8") == playlist.of_window(window)
+  expect media_names()
+    == ["part-2.ts", "part-4.ts", "part-9.ts", "poster.ts", "segment-1.ts", "segment-2.ts"]
+}
+
+test "a segment is held for as long as the playlist on disk hints at it" {
+  folder = folder_with(["part-0.ts", "part-1.ts", "segment-0.ts"])
+  var window = window_after(["part 0 0.5"], capacity: 1)
+  folder.publish(window)
+  for line in ["part 1 0.5", "segment 0", "part 2 0.5", "segment 1"] { tell(edit window, line) }
+
+  Fs.free_bytes = 0
+  expect folder.publish(window) fails io.Error { reason: :full, .. }
+  expect io.read_text("live/hd/playlist.m3u8").contains(`HINT:TYPE=PART,URI="part-1.ts"`)
+  expect media_names() == ["part-0.ts", "part-1.ts", "segment-0.ts"]
+
+  Fs.free_bytes = 1 << 20
+  folder.publish(window)
+  expect media_names() == []
+}
+
+test "a power failure never brings back a hint whose segment is gone" {
+  folder = folder_with(["part-0.ts", "segment-0.ts"])
+  var window = window_after([], capacity: 1)
+  folder.publish(window)
+  add_segments(edit window, 2)
+
+  Disk.power_loss_after = each(0..16)
+  folder.publish(window) catch io.Error(_) {}
+  Disk.restart(each(0..10))
+  expect io.read_text("live/hd/playlist.m3u8") == playlist.of_window(window)
+    or media_names() == ["part-0.ts", "segment-0.ts"]
+}
+
+test "a file that can't be removed is logged, and the rest still go" {
+  folder = folder_with(["segment-1.ts"])
+  Fs.files["live/hd/segment-0.ts/inside"] = []
+  var window = window_after([], capacity: 1)
+  add_segments(edit window, 3)
+
+  folder.publish(window)
+  expect media_names() == ["segment-0.ts"]
+  expect Log.lines.any(line => line.contains("can't remove an expired file"))
+}
