@@ -3,8 +3,13 @@
 import io
 import logging
 import ./media { MediaFile }
-import ./playlist { Name }
+import ./playlist { Name, Rendition }
 import ./window { Window }
+
+// Saves the multivariant playlist, beside the renditions' folders.
+pub fn save_index(out: Path, renditions: [Rendition]) {
+  io.save("{out}/index.m3u8", playlist.index(renditions))
+}
 
 pub type Folder { pub readonly path: Path }
 

@@ -5,12 +5,15 @@ import ./window { Window }
 pub const file_name = "playlist.m3u8"
 
 // A name is used as it is for a folder and in a URL.
-pub type Name = Text where is_name(it), "has to be named with letters, digits, - and _"
+pub type Name = Text
+  where is_name(it), "needs a name of letters, digits, - and _ that starts with a letter or a digit"
+
 pub type BitsPerSecond = Int where it >= 1
 pub data Rendition { name: Name, bandwidth: BitsPerSecond }
 
 fn is_name(text: Str) -> Bool {
-  not text.is_empty() and text.bytes.all(c => c.is_letter() or c.is_digit() or c is '-' | '_')
+  first = text.bytes.first() else return false
+  first is not '-' | '_' and text.bytes.all(c => c.is_letter() or c.is_digit() or c is '-' | '_')
 }
 
 // The multivariant playlist, from which a player chooses a rendition.

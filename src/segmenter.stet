@@ -1,0 +1,88 @@
+// One run of a segmenter process, and the lines that it prints.
+import children { Children }
+import cli
+import exec { any_argument }
+import logging
+import streams { LineReader }
+import system
+import ./media { Number }
+import ./playlist { Name }
+
+// How long a segmenter has between SIGTERM and SIGKILL.
+pub const grace = 1s
+
+// No announcement comes near this. It keeps a line that never ends from filling memory.
+const max_line_bytes = 64 << 10
+
+pub data Job { name: Name, folder: Path, first_segment: Number, first_part: Number }
+
+pub data CannotStart { reason: LogLine }
+
+pub type Segmenter { process: Children<Name>, output: LineReader, errors: LineReader }
+
+// The whole lines that a segmenter has printed since the last look, and how it ended, if it has.
+pub data Output { lines: List<Text> = [], exit: exec.ExitStatus? = none }
+
+pub fn Segmenter.start(program: cli.Setting, job: Job) -> Segmenter {
+  // A segmenter is often a script, and an encoder that outlived it would go on writing files.
+  options = exec.Start { output: :pipe, error: :pipe, group: :tree(0s) }
+  started = exec.start(
+    "{program.setting()} {any_argument(job.name)} {any_argument(job.folder)} {job.first_segment} {job.first_part}",
+    options,
+  )
+  match started {
+    :started(_) => {}
+    :not_runnable => fail CannotStart { reason: "it isn't a program" }
+    :failed(e) => fail CannotStart { reason: "{e}" }
+  }
+
+  var process = Children<Name>.new(max_queued_bytes: 0)
+  _ = process.add(job.name, started, stop: exec.StopOptions { grace })
+  Segmenter {
+    process,
+    output: LineReader.new(max_line_bytes),
+    errors: LineReader.new(max_line_bytes),
+  }
+}
+
+// Waits until the segmenter prints something or ends. Its standard error goes to the log.
+pub fn Segmenter.read(edit self) -> Output {
+  @process.wait()
+  var output = Output {}
+  while @process.next() is some(event) {
+    match take event {
+      // An unfinished last line is left out, since "part 7 0.5" may be the start of "part 7 0.55".
+      :output(_, bytes) => output.lines.append(split_lines(edit @output, bytes, has_ended: false))
+      :error(_, bytes) => log_lines(split_lines(edit @errors, bytes, has_ended: false))
+      :exited(_, result) => {
+        log_lines(split_lines(edit @errors, [], has_ended: true))
+        output.exit = result.status
+      }
+      :writable(_) => panic("a segmenter is sent no input")
+    }
+  }
+
+  output
+}
+
+// Returns once the segmenter and all that it started are gone, even in a canceled task.
+pub fn Segmenter.stop(take self) { @process.stop_all() }
+
+pub fn log_line(line: Str) { logging.info("segmenter output", [("line", "{line}")]) }
+
+fn log_lines(lines: [Text]) {
+  for line in lines { log_line(line) }
+}
+
+fn split_lines(edit reader: LineReader, take bytes: List<u8>, has_ended: Bool) -> List<Text> {
+  var lines = List<Text>()
+  loop {
+    has_line = reader.next_from_buffer(edit bytes, has_ended) catch streams.LineTooLong(_) {
+      logging.warn("skipped a very long line from the segmenter")
+      continue
+    }
+
+    if not has_line { return lines }
+    lines.push(reader.line().utf8_lossy())
+  }
+}
