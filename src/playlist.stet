@@ -1,6 +1,6 @@
 // The text of the low-latency HLS playlists.
 import ./media { MediaFile, Number, Seconds }
-import ./window { Window }
+import ./window { Segment, Window }
 
 pub const file_name = "playlist.m3u8"
 
@@ -36,17 +36,29 @@ pub fn of_window(window: Window) -> Text {
     #EXT-X-SERVER-CONTROL:PART-HOLD-BACK={seconds(limits.part_target * 3)}
     #EXT-X-PART-INF:PART-TARGET={seconds(limits.part_target)}
     #EXT-X-MEDIA-SEQUENCE:{window.first_segment()}
+    #EXT-X-DISCONTINUITY-SEQUENCE:{window.expired_gaps}
 
     """
 
   for segment in window.segments {
     add_parts(edit text, window, segment.number)
-    text.add("#EXTINF:{seconds(segment.length)},\n{MediaFile.segment(segment.number).name()}\n")
+    add_segment(edit text, segment)
   }
 
   add_parts(edit text, window, window.next_segment)
   text.add("#EXT-X-PRELOAD-HINT:TYPE=PART,URI=\"{MediaFile.part(window.next_part).name()}\"\n")
   text
+}
+
+fn add_segment(edit text: Text, segment: Segment) {
+  text.add("#EXTINF:{seconds(segment.length)},\n")
+  if segment.is_gap {
+    // The segment's own name could lead a player that ignores the tag to a half-written file. The
+    // discontinuity is there because the next segmenter may not continue this one's timestamps.
+    text.add("#EXT-X-GAP\ngap.ts\n#EXT-X-DISCONTINUITY\n")
+  } else {
+    text.add("{MediaFile.segment(segment.number).name()}\n")
+  }
 }
 
 fn add_parts(edit text: Text, window: Window, segment: Number) {

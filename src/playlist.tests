@@ -8,6 +8,7 @@ test "a new playlist has only a hint at the first part" {
     #EXT-X-SERVER-CONTROL:PART-HOLD-BACK=1.5
     #EXT-X-PART-INF:PART-TARGET=0.5
     #EXT-X-MEDIA-SEQUENCE:0
+    #EXT-X-DISCONTINUITY-SEQUENCE:0
     #EXT-X-PRELOAD-HINT:TYPE=PART,URI="part-0.ts"
 
     """
@@ -32,6 +33,30 @@ test "the media sequence is the oldest segment's number" {
   lines = of_window(window).lines().map(line => copy line)
   expect lines.has("#EXT-X-MEDIA-SEQUENCE:3")
   expect lines.filter(line => not line.starts_with("#")) == ["segment-3.ts", "segment-4.ts"]
+}
+
+test "a gap keeps its announced parts, and is followed by a discontinuity" {
+  var window = window_after(["part 0 0.5"])
+  window.mark_gap()
+  expect of_window(window).ends_with("""
+    #EXT-X-PART:DURATION=0.5,URI="part-0.ts"
+    #EXTINF:2,
+    #EXT-X-GAP
+    gap.ts
+    #EXT-X-DISCONTINUITY
+    #EXT-X-PRELOAD-HINT:TYPE=PART,URI="part-2.ts"
+
+    """)
+}
+
+test "a discontinuity is counted once it has left the window" {
+  var window = window_after([])
+  window.mark_gap()
+  add_segments(edit window, 1)
+  expect of_window(window).contains("#EXT-X-DISCONTINUITY-SEQUENCE:0\n")
+  add_segments(edit window, 1)
+  expect of_window(window).contains("#EXT-X-DISCONTINUITY-SEQUENCE:1\n")
+  expect not of_window(window).contains("#EXT-X-DISCONTINUITY\n")
 }
 
 test "the index names each rendition's playlist" {

@@ -11,7 +11,9 @@ pub data Limits {
 }
 
 pub data Part { number: Number, segment: Number, length: Seconds, is_independent: Bool }
-pub data Segment { number: Number, length: Seconds }
+
+// A gap is a segment that its segmenter never finished. It has no file, but may have some parts.
+pub data Segment { number: Number, length: Seconds, is_gap: Bool = false }
 
 // Players only fetch parts near the live edge, so only this many whole segments keep theirs.
 const segments_with_parts = 3
@@ -23,6 +25,7 @@ pub type Window {
   // The preload hint refers to these: the next part, and the open segment that it's expected in.
   pub readonly next_part: Number = 0,
   pub readonly next_segment: Number = 0,
+  pub readonly expired_gaps: Number = 0,
 }
   // A window never holds more than the configured number of whole segments.
   claim @segments.size <= @limits.capacity
@@ -94,15 +97,38 @@ pub fn Window.add(edit self, announcement: Announcement) {
       if number != @next_segment { fail Refusal.wrong_number }
       length = @open_length()
       if length == 0 { fail Refusal.empty_segment }
-      @close_segment(length)
+      @close_segment(length, is_gap: false)
     }
   }
 }
 
+// Gives up on the open segment and the hinted part, because their segmenter is gone. Players have
+// seen both numbers, so the next segmenter gets new ones.
+pub fn Window.mark_gap(edit self) {
+  claim @segments.last() is some(gap) and gap.is_gap and gap.number == old @next_segment
+  claim @next_segment > old @next_segment and @next_part > old @next_part
+  claim every part in @parts { (old @parts).has(part) }
+  claim every segment in @segments { segment.is_gap or (old @segments).has(segment) }
+
+  @close_segment(max(@open_length(), @limits.segment_target), is_gap: true)
+  @next_part += 1
+}
+
+// Moves the hint beyond a part that was written and never announced.
+pub fn Window.skip_part(edit self, number: Number) {
+  claim @next_part > number and @parts == old @parts and @segments == old @segments
+
+  @next_part = max(@next_part, number + 1)
+}
+
 // Makes the open segment a whole one, and slides the window.
-fn Window.close_segment(edit self, length: Seconds) {
-  if @segments.size == @limits.capacity { _ = @segments.remove(0) }
-  @segments.push(Segment { number: @next_segment, length })
+fn Window.close_segment(edit self, length: Seconds, is_gap: Bool) {
+  if @segments.size == @limits.capacity {
+    oldest = @segments.remove(0)
+    if oldest.is_gap { @expired_gaps += 1 }
+  }
+
+  @segments.push(Segment { number: @next_segment, length, is_gap })
   @next_segment += 1
 
   first_with_parts = @next_segment - min(@segments.size, segments_with_parts)

@@ -42,3 +42,56 @@ test "a segment's length has to round to at most the segment target" {
 test "a segment needs a part" {
   expect window_after(["part 0 0.5", "segment 0", "segment 1"]) fails Refusal.empty_segment
 }
+
+test "after a gap, the numbers that were hinted at are refused" {
+  var window = window_after(["part 0 0.5"])
+  window.mark_gap()
+  expect tell(edit window, "part 1 0.5") fails Refusal.wrong_number
+  tell(edit window, "part 2 0.5")
+  expect tell(edit window, "segment 0") fails Refusal.wrong_number
+  tell(edit window, "segment 1")
+  expect window.segments
+    == [Segment { number: 0, length: 2, is_gap: true }, Segment { number: 1, length: 0.5 }]
+}
+
+type Step = part | segment | gap
+type SmallCapacity = Int where 1 <= it <= 5
+
+// The model keeps the whole stream, as a list of segments whose last is open.
+data ModelSegment { parts: List<Int> = [], is_gap: Bool = false }
+
+test "the window is the end of the whole stream" (capacity: SmallCapacity, steps: List<Step>) {
+  var window = window_after([], capacity), stream: List<ModelSegment> = [ModelSegment {}], hint = 0
+  for step in steps {
+    open = stream.size - 1
+    match step {
+      :part if stream[open].parts.size == 4 =>
+        expect tell(edit window, "part {hint} 0.5") fails Refusal.long_segment
+      :part => {
+        tell(edit window, "part {hint} 0.5")
+        stream[open].parts.push(hint)
+        hint += 1
+      }
+      :segment if stream[open].parts.is_empty() =>
+        expect tell(edit window, "segment {open}") fails Refusal.empty_segment
+      :segment => {
+        tell(edit window, "segment {open}")
+        stream.push(ModelSegment {})
+      }
+      :gap => {
+        window.mark_gap()
+        stream[open].is_gap = true
+        stream.push(ModelSegment {})
+        hint += 1
+      }
+    }
+
+    whole = stream[..stream.size - 1]
+    first = max(whole.size - capacity, 0)
+    expect window.first_segment() == first and window.next_part == hint
+    expect window.segments.map(each => each.is_gap) == whole[first..].map(each => each.is_gap)
+    expect window.expired_gaps == whole[..first].count(each => each.is_gap)
+    expect window.parts.map(each => each.number)
+      == stream[first..].last_items(4).flat_map(each => copy each.parts)
+  }
+}
