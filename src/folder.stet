@@ -41,8 +41,8 @@ fn Folder.save_playlist(self, window: Window) {
   io.save("{@path}/{playlist.file_name}", playlist.of_window(window))
 }
 
-// Going by what's on disk also clears away files that a segmenter wrote and never announced.
-fn Folder.media_files(self) -> List<MediaFile> {
+// These include files that a segmenter wrote and never announced.
+pub fn Folder.media_files(self) -> List<MediaFile> {
   io.list_names(@path).filter_map(name => MediaFile.of_name(name))
 }
 

@@ -21,7 +21,10 @@ data Options {
   window: Capacity = 6,                // how many whole segments a playlist lists
   part_target: PartTarget = 1s,        // the length of the longest part
   segment_target: SegmentTarget = 4s,  // the length of the longest segment
-} where part_target <= segment_target, "--part-target is longer than --segment-target"
+  stall_after: Duration = 5s,          // restart a segmenter that announces nothing for this long
+}
+  where part_target <= segment_target, "--part-target is longer than --segment-target",
+    part_target < stall_after, "--stall-after has to be longer than --part-target"
 
 Options is cli.Cli {
   out as "--out FOLDER"
@@ -51,7 +54,14 @@ fn Options.settings(self) -> Settings {
     segment_target: Seconds.units(@segment_target.micros()),
   }
 
-  Settings { program: @segmenter, limits }
+  // Each restart adds a gap of the target length. At this pace, a segmenter that keeps failing
+  // moves the window no faster than one that works.
+  Settings {
+    program: @segmenter,
+    limits,
+    stall_after: @stall_after,
+    restart_interval: @segment_target,
+  }
 }
 
 type InUse {}

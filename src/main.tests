@@ -22,6 +22,10 @@ fn run_for(time: Duration, options: Str = "-r hd=3000000") -> u8 {
   tasks.cancel_when(() => main(), () => { _ = tasks.sleep(time) })
 }
 
+fn run_while<E>(time: Duration, meanwhile: fn() fails E) {
+  _ = tasks.all(meanwhile, () => run_for(time))
+}
+
 // Has the rendition's next segmenter take these steps, and then hang.
 fn script(steps: List<ScriptStep>, name: Str = "hd") {
   Exec.register_once("cut", Script { steps: steps + [:sleep(24h)] }, [name])
@@ -72,13 +76,11 @@ test "each rendition gets its own segmenter and playlist, and they run at the sa
 
 test "a part isn't listed until its whole line has come, even if its file is there" {
   script([:stdout("part 0 0.5\r\npar"), :sleep(1s), :stdout("t 1 0.5\npart 2 0.5")])
-  _ = tasks.all(
-    () => run_for(2s),
-    () => {
-      _ = tasks.sleep(500ms)
-      Fs.files["live/hd/part-2.ts"] = []
-    },
-  )
+  run_while(2s, () => {
+    _ = tasks.sleep(500ms)
+    Fs.files["live/hd/part-2.ts"] = []
+  })
+
   expect listing() == "part-0.ts part-1.ts part-2.ts"
 }
 
@@ -89,6 +91,109 @@ test "whatever else a segmenter prints goes to the log" {
   expect logged("segmenter output").sorted()
     == [`,"line":"hello","rendition":"hd"}`, `,"line":"no audio","rendition":"hd"}`]
   expect logged("skipped a very long line from the segmenter").size == 1
+}
+
+// The numbers that each of the rendition's segmenters was told to start from.
+fn starts(name: Str = "hd") -> List<Text> {
+  Exec.calls.filter(call => call[1] == name).map(call => call[3..].join(" "))
+}
+
+test "a stalled segmenter is restarted after a gap, and the other rendition carries on" {
+  script(steady(1) + [:stdout("part 2 0.5\n")], "hd")
+  script(steady(9, first_segment: 2, first_part: 4), "hd")
+  script(steady(9), "sd")
+  _ = run_for(7.2s, "-r hd=3000000 -r sd=800000")
+
+  expect starts("hd") == ["0 0", "2 4"] and starts("sd") == ["0 0"]
+  expect listing("hd") == "part-2.ts gap.ts part-4.ts part-5.ts segment-2.ts part-6.ts"
+  expect listing("sd").ends_with("segment-6.ts part-14.ts")
+  expect logged("stalled") == [`,"silent_ms":5000,"rendition":"hd"}`]
+  expect logged("gap") == [`,"segment":1,"rendition":"hd"}`]
+  expect logged("restarted") == [`,"segment":2,"part":4,"restarts":1,"rendition":"hd"}`]
+}
+
+test "a segmenter that's slow but within the limit isn't restarted" {
+  script([:sleep(4.9s), :stdout("part 0 0.5\n"), :sleep(4.9s), :stdout("segment 0\n")])
+  _ = run_for(14s)
+  expect starts() == ["0 0"]
+}
+
+test "chatter doesn't hide a stall, and nor does ignoring SIGTERM prolong one" {
+  var steps = List<ScriptStep>()
+  for _ in 0..60 {
+    steps.append([:stdout("busy\n"), :stderr("part 0 0.5\n"), :sleep(300ms)])
+  }
+
+  Exec.register("cut", Script { steps, ignores_signals: true })
+  _ = run_for(6.5s)
+  expect starts() == ["0 0", "1 1"] and Exec.signals.has(:kill)
+}
+
+test "a segmenter that exits is restarted, and its unfinished line isn't used" {
+  code = each(0, 3)
+  Exec.register_once("cut", Script {
+    steps: [:stdout("part 0 0.5\npart 1 0.5"), :stderr("bye")],
+    code,
+  })
+
+  script([])
+  _ = run_for(3s)
+  expect starts() == ["0 0", "1 2"] and listing() == "part-0.ts gap.ts part-2.ts"
+  expect logged("exited") == [",\"status\":\"exit code {code}\",\"rendition\":\"hd\"}"]
+  expect logged("segmenter output") == [`,"line":"bye","rendition":"hd"}`]
+}
+
+test "a segmenter that keeps failing adds one gap for each segment target" {
+  Exec.register("cut", Script { code: 1 })
+  _ = run_for(7s)
+  expect starts() == ["0 0", "1 1", "2 2", "3 3"] and listing() == "gap.ts gap.ts part-4.ts"
+}
+
+test "a bad announcement restarts the segmenter, and nothing after it is used" {
+  line = each("part 0 0.5", "part 2 0.5", "part 1 9", "part one", "segment 1")
+  script([:stdout("part 0 0.5\n{line}\npart 1 0.5\n")])
+  script([])
+  _ = run_for(3s)
+  expect starts() == ["0 0", "1 2"] and listing() == "part-0.ts gap.ts part-2.ts"
+  expect logged("refused").size == 1
+}
+
+test "the hint skips parts that a stalled segmenter wrote and never announced" {
+  script([:stdout("part 0 0.5\n")])
+  script([])
+  run_while(6s, () => {
+    _ = tasks.sleep(1s)
+    for number in 0..4 { Fs.files["live/hd/part-{number}.ts"] = [] }
+  })
+
+  expect starts() == ["0 0", "1 4"] and listing() == "part-0.ts gap.ts part-4.ts"
+}
+
+test "a restart that fails is tried again" {
+  script([])
+  Exec.register_once("cut", Script { runnable: false })
+  script([:stdout("part 2 0.5\n")])
+  expect run_for(8s) == 0
+  expect listing() == "gap.ts gap.ts part-2.ts part-3.ts"
+  expect logged("can't restart the segmenter").size == 1
+}
+
+test "while the playlist can't be saved, the segmenter is stopped and the hinted segment is held" {
+  script([:stdout("part 0 0.5\n"), :sleep(1s), :stdout("segment 0\npart 1 0.5\nsegment 1\n")])
+  script([])
+  run_while(12s, () => {
+    _ = tasks.sleep(500ms)
+    for name in ["part-0.ts", "segment-0.ts"] { Fs.files["live/hd/{name}"] = [] }
+    Fs.free_bytes = 0
+
+    _ = tasks.sleep(9s)
+    expect starts() == ["0 0"] and Exec.signals.has(:term)
+    expect listing() == "part-0.ts part-1.ts" and Fs.files.has("live/hd/segment-0.ts")
+    Fs.free_bytes = 1 << 20
+  })
+
+  expect starts() == ["0 0", "3 3"] and listing() == "part-1.ts segment-1.ts gap.ts part-3.ts"
+  expect not Fs.files.has("live/hd/segment-0.ts") and not logged("can't publish").is_empty()
 }
 
 test "SIGTERM stops the segmenters" {

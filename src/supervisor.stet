@@ -1,34 +1,66 @@
 // Keeps one rendition's playlist in step with its segmenter. Each rendition has a task of its own,
 // so that one which is waiting for its segmenter or for the disk doesn't hold up the others.
 import cli
+import exec
+import io
 import logging
 import tasks
 import ./folder { Folder }
 import ./media
 import ./playlist { Name }
-import ./segmenter { Job, Segmenter }
-import ./window { Limits, Refusal, Window }
+import ./segmenter { CannotStart, Job, Segmenter }
+import ./window { Limits, Window }
 
-pub data Settings { program: cli.Setting, limits: Limits }
+pub data Settings {
+  program: cli.Setting,
+  limits: Limits,
+  stall_after: Duration,       // the longest that a segmenter may go without an announcement
+  restart_interval: Duration,  // the shortest time from one start to the next
+}
+
+const publish_retry_interval = 1s
 
 pub type Supervisor { name: Name, settings: Settings, folder: Folder, window: Window }
 
 // Prepares the rendition's folder and its first playlist.
 pub fn Supervisor.open(out: Path, name: Name, settings: Settings) -> Supervisor {
   folder = Folder.create(out, name)
-  window = Window.new(settings.limits)
-  folder.publish(window)
-  Supervisor { name, settings, folder, window }
+  var supervisor = Supervisor { name, settings, folder, window: Window.new(settings.limits) }
+  supervisor.publish_between_segmenters()
+  supervisor
 }
 
-// Runs until the segmenter ends or the task is canceled.
+// Runs one segmenter after another, until the task is canceled. Only fails if the first can't
+// start.
 pub fn Supervisor.run(edit self) {
   with Log = logging.ExtraFields { fields: [("rendition", "{@name}")] } {
-    var process = Segmenter.start(@settings.program, @job())
-    logging.info("started")
-    @follow(edit process)
-    process.stop()
+    var restarts = 0
+    while not tasks.is_canceled() {
+      next_start = Clock.monotonic() + @settings.restart_interval
+      @run_segmenter(restarts) catch CannotStart(e) {
+        if restarts == 0 { fail e }
+        logging.error("can't restart the segmenter", [("error", e.reason)])
+      }
+
+      if tasks.is_canceled() { return }
+      @publish_gap()
+      _ = tasks.sleep(max(next_start - Clock.monotonic(), 0s))
+      restarts += 1
+    }
   }
+}
+
+// Returns once the segmenter is gone, so two never write to the folder at the same time.
+fn Supervisor.run_segmenter(edit self, restarts: Int) {
+  var process = Segmenter.start(@settings.program, @job())
+  logging.log(:info, if restarts == 0 { "started" } else { "restarted" }, numbers: [
+    ("segment", @window.next_segment),
+    ("part", @window.next_part),
+    ("restarts", restarts),
+  ])
+
+  @follow(edit process)
+  process.stop()
 }
 
 fn Supervisor.job(self) -> Job {
@@ -40,38 +72,92 @@ fn Supervisor.job(self) -> Job {
   }
 }
 
-// Publishes what the segmenter announces. Lines that arrive together share one new playlist.
+// Publishes what the segmenter announces, until the task is canceled or something goes wrong, which
+// it logs. Lines that arrive together share one new playlist.
 fn Supervisor.follow(edit self, edit process: Segmenter) {
-  while not tasks.is_canceled() {
-    output = process.read()
-    var has_changed = false
-    for line in output.lines {
-      if @take_line(line) { has_changed = true }
+  var deadline = Clock.monotonic() + @settings.stall_after
+  loop {
+    output = tasks.limit_waits(max(deadline - Clock.monotonic(), 0s), () => process.read())
+    if tasks.is_canceled() { return }
+
+    has_announced = @take_lines(output.lines) catch Refused(e) {
+      return logging.warn("refused", [("line", "{e.line}"), ("reason", e.reason)])
     }
 
-    if has_changed { @folder.publish(@window) }
-    if output.exit is not none { return }
+    if has_announced {
+      // Nothing can expire until a playlist is saved, so a segmenter that ran on would fill the
+      // disk.
+      @folder.publish(@window) catch e { return log_publish_failure(e) }
+
+      // Counting from after the save keeps a slow disk from being taken for a stall.
+      deadline = Clock.monotonic() + @settings.stall_after
+    }
+
+    if output.exit is some(status) {
+      return logging.warn("exited", [("status", describe(status))])
+    }
+
+    if Clock.monotonic() >= deadline {
+      return logging.log(:warn, "stalled", numbers: [("silent_ms", @settings.stall_after.ms())])
+    }
   }
 }
 
-// Returns true if the line added something to the window.
-fn Supervisor.take_line(edit self, line: Str) -> Bool {
-  {
-    announcement = media.parse_announcement(line) else {
+// The segmenter and the window no longer agree, so nothing that it says from this line on is used.
+data Refused { line: Text, reason: LogLine }
+
+// Returns true if any of the lines added something to the window.
+fn Supervisor.take_lines(edit self, lines: [Text]) -> Bool {
+  var has_announced = false
+  for line in lines {
+    parsed = media.parse_announcement(line) catch media.Garbled(_) {
+      fail Refused { line, reason: "it's garbled" }
+    }
+
+    if parsed is some(announcement) {
+      @window.add(announcement) catch refusal { fail Refused { line, reason: refusal.message } }
+      has_announced = true
+    } else {
       segmenter.log_line(line)
-      return false
     }
-
-    @window.add(announcement)
-  } catch e {
-    reason: LogLine = match e {
-      media.Garbled(_) => "it's garbled"
-      Refusal(refusal) => refusal.message
-    }
-
-    logging.warn("refused", [("line", "{line}"), ("reason", reason)])
-    return false
   }
 
-  true
+  has_announced
+}
+
+// Keeps trying until the gap is in the playlist, or the task is canceled.
+fn Supervisor.publish_gap(edit self) {
+  logging.log(:warn, "gap", numbers: [("segment", @window.next_segment)])
+  @window.mark_gap()
+  loop {
+    @publish_between_segmenters() catch e {
+      log_publish_failure(e)
+      if tasks.sleep(publish_retry_interval) is :woke { continue }
+    }
+
+    return
+  }
+}
+
+// A segmenter may have written parts that it never announced. The hint mustn't lead to one of
+// those.
+fn Supervisor.publish_between_segmenters(edit self) {
+  for file in @folder.media_files() {
+    if file is :part(number) { @window.skip_part(number) }
+  }
+
+  @folder.publish(@window)
+}
+
+fn log_publish_failure(error: io.Error) {
+  // Canceling a task also makes its file calls fail, which isn't worth reporting.
+  if not tasks.is_canceled() { logging.error("can't publish", [("error", "{error}")]) }
+}
+
+fn describe(status: exec.ExitStatus) -> LogLine {
+  match status {
+    :exited(code) => "exit code {code}"
+    :killed(signal) => "signal {signal}"
+    else => "{status}"
+  }
 }
