@@ -1,6 +1,7 @@
 // A rendition's folder, where the segmenter writes media files and the packager writes the
 // playlist.
 import io
+import json
 import logging
 import ./media { MediaFile }
 import ./playlist { Name, Rendition }
@@ -19,6 +20,18 @@ pub fn Folder.create(out: Path, name: Name) -> Folder {
   folder
 }
 
+pub data DamagedWindow { file: Text, error: json.Error }
+
+// Returns the window that an earlier run last published here, if any.
+pub fn Folder.load_window(self) -> Window? {
+  saved = io.read(@window_file()) catch io.Error { reason: :missing, .. } { return none }
+  json.decode_saved<Window>(saved) catch error {
+    fail DamagedWindow { file: @window_file().display(), error }
+  }
+}
+
+fn Folder.window_file(self) -> Path { "{@path}/window.json" }
+
 // Replaces the playlist, and then removes the files that have expired.
 //
 // Until the new playlist is in place, players still see the old one's preload hint. After a burst
@@ -31,11 +44,17 @@ pub fn Folder.publish(self, window: Window) {
       and not window.lists(file)
   }
 
+  // A later run knows of every number that a player has seen, however this one ends.
+  claim before Folder.save_playlist(_, shown) { Folder.save_window(window: shown) returned _ }
+
+  @save_window(window)
   @save_playlist(window)
   for file in @media_files() {
     if window.has_expired(file) { @remove(file) }
   }
 }
+
+fn Folder.save_window(self, window: Window) { io.save(@window_file(), json.encode(window)) }
 
 fn Folder.save_playlist(self, window: Window) {
   io.save("{@path}/{playlist.file_name}", playlist.of_window(window))

@@ -47,7 +47,7 @@ test "a power failure never brings back a hint whose segment is gone" {
   folder.publish(window)
   add_segments(edit window, 2)
 
-  Disk.power_loss_after = each(0..16)
+  Disk.power_loss_after = each(0..24)
   folder.publish(window) catch io.Error(_) {}
   Disk.restart(each(0..10))
   expect io.read_text("live/hd/playlist.m3u8") == playlist.of_window(window)

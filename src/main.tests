@@ -196,6 +196,45 @@ test "while the playlist can't be saved, the segmenter is stopped and the hinted
   expect not Fs.files.has("live/hd/segment-0.ts") and not logged("can't publish").is_empty()
 }
 
+test "the packager's next run carries on after a gap" {
+  script(steady(9))
+  script(steady(9, first_segment: 2, first_part: 4))
+  _ = run_for(1.7s)
+  _ = run_for(700ms)
+  expect starts() == ["0 0", "2 4"] and logged("gap") == [`,"segment":1,"rendition":"hd"}`]
+  expect listing() == "part-0.ts part-1.ts segment-0.ts part-2.ts gap.ts part-4.ts part-5.ts"
+}
+
+test "no number that a player has seen is used again, whenever the power fails" {
+  script(steady(2))
+  Disk.power_loss_after = each(0..70)
+  _ = run_for(2.2s)
+
+  // The playlist that players last saw may be one that the disk is about to lose.
+  seen = files_in(Fs.files.get("live/hd/playlist.m3u8")?.utf8() else "")
+  Disk.restart(each(0..4))
+  script([])
+  expect run_for(1s) == 0
+
+  call = Exec.calls.last() else panic("the second run started a segmenter")
+  for name in seen {
+    match media.MediaFile.of_name(name) else continue {
+      :segment(number) => expect call[3].to_int() is some(first) and first > number
+      :part(number) => expect call[4].to_int() is some(first) and first > number
+    }
+  }
+}
+
+test "a damaged window file stops the packager, and is left as it is" {
+  script(steady(9))
+  _ = run_for(1.7s)
+  saved = io.read_text("live/hd/window.json")
+  damaged = each("", saved.first_bytes(40), saved.replace(`"next_part":3`, `"next_part":1`))
+  io.save("live/hd/window.json", damaged)
+  expect run_for(1s) == 1 and logged("can't resume").size == 1
+  expect io.read_text("live/hd/window.json") == damaged and Exec.calls.size == 1
+}
+
 test "SIGTERM stops the segmenters" {
   script(steady(9))
   Signals.after(1.2s, :term)

@@ -22,10 +22,17 @@ const publish_retry_interval = 1s
 
 pub type Supervisor { name: Name, settings: Settings, folder: Folder, window: Window }
 
-// Prepares the rendition's folder and its first playlist.
+// Prepares the rendition's folder and its first playlist, which follows on from an earlier run's.
 pub fn Supervisor.open(out: Path, name: Name, settings: Settings) -> Supervisor {
   folder = Folder.create(out, name)
-  var supervisor = Supervisor { name, settings, folder, window: Window.new(settings.limits) }
+  var window = Window.new(settings.limits)
+  if folder.load_window() is some(saved) {
+    window = saved
+    with Log = log_fields(name) { log_gap(window) }
+    window.resume(settings.limits)
+  }
+
+  var supervisor = Supervisor { name, settings, folder, window }
   supervisor.publish_between_segmenters()
   supervisor
 }
@@ -33,7 +40,7 @@ pub fn Supervisor.open(out: Path, name: Name, settings: Settings) -> Supervisor 
 // Runs one segmenter after another, until the task is canceled. Only fails if the first can't
 // start.
 pub fn Supervisor.run(edit self) {
-  with Log = logging.ExtraFields { fields: [("rendition", "{@name}")] } {
+  with Log = log_fields(@name) {
     var restarts = 0
     while not tasks.is_canceled() {
       next_start = Clock.monotonic() + @settings.restart_interval
@@ -127,7 +134,7 @@ fn Supervisor.take_lines(edit self, lines: [Text]) -> Bool {
 
 // Keeps trying until the gap is in the playlist, or the task is canceled.
 fn Supervisor.publish_gap(edit self) {
-  logging.log(:warn, "gap", numbers: [("segment", @window.next_segment)])
+  log_gap(@window)
   @window.mark_gap()
   loop {
     @publish_between_segmenters() catch e {
@@ -147,6 +154,15 @@ fn Supervisor.publish_between_segmenters(edit self) {
   }
 
   @folder.publish(@window)
+}
+
+fn log_fields(name: Name) -> logging.ExtraFields {
+  logging.ExtraFields { fields: [("rendition", "{name}")] }
+}
+
+// Logs that the window's open segment is about to become a gap.
+fn log_gap(window: Window) {
+  logging.log(:warn, "gap", numbers: [("segment", window.next_segment)])
 }
 
 fn log_publish_failure(error: io.Error) {

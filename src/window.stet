@@ -1,5 +1,6 @@
 // One rendition's sliding window: which parts and segments its playlist lists, and which part it
 // hints at.
+import json { Json }
 import ./media { Announcement, MediaFile, Number, Seconds }
 
 pub type Capacity = Int where it >= 1
@@ -34,15 +35,15 @@ pub type Window {
   claim every i, segment in @segments { segment.number == @next_segment - @segments.size + i }
 
   // Part numbers strictly increase, and the hinted part isn't listed.
-  claim every later in 0..@parts.size {
-    every earlier in 0..later { @parts[earlier].number < @parts[later].number }
-  }
+  claim every i in 1..@parts.size { @parts[i - 1].number < @parts[i].number }
   claim every part in @parts { part.number < @next_part and part.segment <= @next_segment }
 
   // No number is ever handed out again.
   claim every method {
     @next_part >= old @next_part and @next_segment >= old @next_segment
   }
+
+pub Window is Json { is_saved = true }
 
 // Why an announcement can't go in the playlist.
 pub table Refusal | message: LogLine {
@@ -112,6 +113,23 @@ pub fn Window.mark_gap(edit self) {
 
   @close_segment(max(@open_length(), @limits.segment_target), is_gap: true)
   @next_part += 1
+}
+
+// Carries on from where an earlier run of the packager stopped. What it listed may not fit other
+// limits, so then only the numbering is kept.
+pub fn Window.resume(edit self, limits: Limits) {
+  claim @limits == limits and @next_segment > old @next_segment and @next_part > old @next_part
+  claim every part in @parts { (old @parts).has(part) }
+  claim every segment in @segments { segment.is_gap or (old @segments).has(segment) }
+
+  if limits != @limits {
+    @expired_gaps += @segments.count(segment => segment.is_gap)
+    @segments.clear()
+    @parts.clear()
+    @limits = limits
+  }
+
+  @mark_gap()
 }
 
 // Moves the hint beyond a part that was written and never announced.

@@ -54,6 +54,15 @@ test "after a gap, the numbers that were hinted at are refused" {
     == [Segment { number: 0, length: 2, is_gap: true }, Segment { number: 1, length: 0.5 }]
 }
 
+test "resuming with other limits keeps only the numbering" {
+  var window = window_after([], capacity: 3)
+  window.mark_gap()
+  add_segments(edit window, 2)
+  window.resume(Limits { capacity: 2, part_target: 0.25, segment_target: 1 })
+  expect window.segments == [Segment { number: 3, length: 1, is_gap: true }]
+  expect window.parts == [] and window.next_part == 6 and window.expired_gaps == 1
+}
+
 type Step = part | segment | gap
 type SmallCapacity = Int where 1 <= it <= 5
 
