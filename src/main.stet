@@ -2,6 +2,7 @@
 //
 // Runs a segmenter for each rendition, and keeps a live playlist of what each one has finished.
 import cli
+import exec
 import io
 import logging
 import sockets
@@ -12,6 +13,16 @@ import ./playlist { BitsPerSecond, Name, Rendition }
 import ./segmenter
 import ./supervisor { Settings, Supervisor }
 import ./window { Capacity, Limits }
+
+// The claims on `publish` cover every change that the packager itself makes to a rendition's files.
+claim never uses files except [
+  files.read,
+  io.make_folders,
+  io.lock,
+  folder.save_index,
+  folder.Folder.publish,
+  exec.start,
+]
 
 // Gathers the parts from one segmenter per rendition into low-latency HLS playlists.
 data Options {

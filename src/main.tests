@@ -84,6 +84,49 @@ test "a part isn't listed until its whole line has come, even if its file is the
   expect listing() == "part-0.ts part-1.ts part-2.ts"
 }
 
+type Burst { bytes: BurstSize, is_followed_by_pause: Bool }
+type BurstSize = Int where 1 <= it <= 60
+
+// Every read from a fake child's pipe is a call of `Scripts.take`.
+fn bytes_read() -> Int {
+  Scripts.take.calls.sum(call => if call.result is some(:ok(count)) { count } else { 0 })
+}
+
+// Whether the announcement of everything that a playlist lists is in what has been read.
+fn lists_only_announced(written: [u8], lines_read: Str) -> Bool {
+  if not written.starts_with("#EXTM3U\n#EXT-X-VERSION") { return true }
+  files = files_in(written.utf8_lossy())
+  files[..files.size - 1].all(file => {
+    announcement = file.trim_suffix(".ts").replace("-", " ")
+    lines_read.contains("{announcement} 0.5\n") or lines_read.contains("{announcement}\n")
+  })
+}
+
+test "an announcement is read before any playlist that lists it is written" (bursts: List<Burst>) {
+  var output = ""
+  for i in 0..4 {
+    output.add("part {2 * i} 0.5\npart {2 * i + 1} 0.5\nsegment {i}\n")
+  }
+
+  // The output is cut anywhere, even inside a line.
+  var steps = List<ScriptStep>(), sent = 0
+  for burst in bursts {
+    piece = output[sent..].first_bytes(burst.bytes)
+    steps.push(:stdout(piece))
+    sent += piece.size
+    if burst.is_followed_by_pause { steps.push(:sleep(1ms)) }
+  }
+
+  script(steps + [:stdout(output[sent..])])
+  _ = run_for(2s)
+
+  expect before Disk.write_at(_, _, written) {
+    lists_only_announced(written, output[..bytes_read()])
+  }
+
+  expect any Disk.write_at(_, _, written) returned _ { written.contains("segment-3.ts") }
+}
+
 test "whatever else a segmenter prints goes to the log" {
   script([:stdout("hello\n{"x".repeat(70_000)}\npart 0 0.5\n"), :stderr("no audio\n")])
   _ = run_for(1s)

@@ -1,0 +1,106 @@
+// The whole packager on a simulated machine, with segmenters that write files and a player that
+// keeps checking the rules.
+import io
+import tasks
+import server/scenarios { HostProcess, read_file, start_command, wait }
+import ./main
+
+const command = "--out live --segmenter cut -r hd=3000000 -r sd=800000 --window 1 --stall-after 1500ms --segment-target 1s"
+
+// Announces one part, then a burst of three segments, and then stalls with a part unannounced.
+fn segmenter(_program: Str) -> u8 {
+  write_segments() catch _ { return 1 }
+  _ = tasks.sleep(forever)
+  0
+}
+
+fn write_segments() {
+  [_, folder, first_segment, first_part] = Env.args() else panic("a segmenter gets four arguments")
+  var segment = first_segment.to_int() else panic("that's a number")
+  var part = first_part.to_int() else panic("that's a number")
+  for burst in [1, 3] {
+    _ = tasks.sleep(300ms)
+    var lines = ""
+    for _ in 0..burst {
+      io.save("{folder}/part-{part}.ts", "announced")
+      io.save("{folder}/segment-{segment}.ts", "announced")
+      lines.add("part {part} 0.5\nsegment {segment}\n")
+      part += 1
+      segment += 1
+    }
+
+    io.write_stdout(lines)
+  }
+
+  for unannounced in part..part + 2 { io.save("{folder}/part-{unannounced}.ts", "half") }
+}
+
+type Player { name: Text, hinted_part: Int = 0, hinted_segment: Int = 0, gaps: Set<Int> = Set() }
+
+fn number_after(prefix: Str, text: Str) -> Int {
+  rest = text.cut_text(prefix).1 else panic("the playlist has no {prefix}")
+  rest[..rest.skip(0, digits)].to_int() else panic("there's no number after {prefix}")
+}
+
+const digits = ascii_set("0123456789")
+
+fn Player.poll(edit self, is_packager_running: Bool) {
+  text = read_file("live/{@name}/playlist.m3u8") else return
+  first_segment = number_after("MEDIA-SEQUENCE:", text)
+  var next_segment = first_segment
+  for line in text.lines() {
+    if line.starts_with("#EXT-X-PART:") {
+      expect read_file("live/{@name}/part-{number_after("part-", line)}.ts") == "announced"
+    } else if not line.starts_with("#") {
+      if line == "gap.ts" {
+        @gaps.add(next_segment)
+      } else {
+        expect line == "segment-{next_segment}.ts" and not @gaps.has(next_segment)
+        expect read_file("live/{@name}/{line}") == "announced"
+      }
+
+      next_segment += 1
+    }
+  }
+
+  expect next_segment - first_segment <= 1
+
+  // A power failure can undo a save that was visible and not yet synced, which no program can
+  // prevent. The older playlist has to be sound, and the next run has to get ahead of the newer
+  // one.
+  if not is_packager_running { return }
+  hinted_part = number_after(`TYPE=PART,URI="part-`, text)
+  expect hinted_part >= @hinted_part and next_segment >= @hinted_segment
+  @hinted_part = hinted_part
+  @hinted_segment = next_segment
+}
+
+fn watch(edit players: [Player], packager: HostProcess, time: Duration) {
+  for _ in 0..time.ms() / 100 {
+    wait(100ms)
+    for edit player in players { player.poll(packager.exit_code() is none) }
+  }
+}
+
+test "players see the rules kept through stalls, crashes and a failing disk" with scenarios {
+  scenarios.run(main.main, autostart: false, other_programs: segmenter, () => {
+    var players: List<Player> = [Player { name: "hd" }, Player { name: "sd" }]
+    first = simulate(() => {
+      packager = start_command(command)
+      watch(edit players, packager, 3s)
+      packager
+    })
+
+    first.signal(:kill)
+    watch(edit players, first, 100ms)
+    before = players.map(player => (player.hinted_segment, player.gaps.size))
+
+    second = start_command(command)
+    watch(edit players, second, 3s)
+    second.signal(:term)
+    expect second.wait_for_exit(2s) == 143
+    for i, player in players {
+      expect player.hinted_segment >= before[i].0 + 6 and player.gaps.size > before[i].1
+    }
+  })
+}
