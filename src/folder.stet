@@ -20,14 +20,18 @@ pub fn Folder.create(out: Path, name: Name) -> Folder {
   folder
 }
 
-pub data DamagedWindow { file: Text, error: json.Error }
+pub data DamagedWindow { file: Text, reason: LogLine }
 
 // Returns the window that an earlier run last published here, if any.
 pub fn Folder.load_window(self) -> Window? {
   saved = io.read(@window_file()) catch io.Error { reason: :missing, .. } { return none }
-  json.decode_saved<Window>(saved) catch error {
-    fail DamagedWindow { file: @window_file().display(), error }
+  file = @window_file().display()
+  window = json.decode_saved<Window>(saved) catch e { fail DamagedWindow { file, reason: "{e}" } }
+  if not window.is_in_range() {
+    fail DamagedWindow { file, reason: "a number is out of range" }
   }
+
+  window
 }
 
 fn Folder.window_file(self) -> Path { "{@path}/window.json" }

@@ -97,7 +97,7 @@ fn serve_and_report(options: Options) -> u8 {
       InUse(_) => logging.error("another packager is using the folder")
       io.Error(error) => logging.error("can't use the folder", [("error", "{error}")])
       folder.DamagedWindow(damage) =>
-        logging.error("can't resume", [("file", "{damage.file}"), ("error", "{damage.error}")])
+        logging.error("can't resume", [("file", "{damage.file}"), ("error", damage.reason)])
       segmenter.CannotStart(error) =>
         logging.error("can't start the segmenter", [("error", error.reason)])
     }

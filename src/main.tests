@@ -272,7 +272,14 @@ test "a damaged window file stops the packager, and is left as it is" {
   script(steady(9))
   _ = run_for(1.7s)
   saved = io.read_text("live/hd/window.json")
-  damaged = each("", saved.first_bytes(40), saved.replace(`"next_part":3`, `"next_part":1`))
+  damaged = each(
+    "",
+    saved.first_bytes(40),
+    saved.replace(`"next_part":3`, `"next_part":1`),
+    saved.replace(`"next_part":3`, `"next_part":9223372036854775807`),
+    saved.replace(`"length":0.5`, `"length":9000000000000.5`),
+    `{"limits":{"capacity":2,"part_target":0,"segment_target":2},"next_segment":9223372036854775807}`,
+  )
   io.save("live/hd/window.json", damaged)
   expect run_for(1s) == 1 and logged("can't resume").size == 1
   expect io.read_text("live/hd/window.json") == damaged and Exec.calls.size == 1

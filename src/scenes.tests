@@ -83,6 +83,7 @@ fn watch(edit players: [Player], packager: HostProcess, time: Duration) {
 }
 
 test "players see the rules kept through stalls, crashes and a failing disk" with scenarios {
+  set_time_limit(120s)
   scenarios.run(main.main, autostart: false, other_programs: segmenter, () => {
     var players: List<Player> = [Player { name: "hd" }, Player { name: "sd" }]
     first = simulate(() => {

@@ -45,6 +45,12 @@ pub type Window {
 
 pub Window is Json { is_saved = true }
 
+// Whether a saved window's numbers can be counted on from, and its parts' lengths added up.
+pub fn Window.is_in_range(self) -> Bool {
+  [@next_part, @next_segment, @expired_gaps].all(number => Size.of(number) is not none)
+    and @parts.all(part => 0 < part.length <= @limits.part_target)
+}
+
 // Why an announcement can't go in the playlist.
 pub table Refusal | message: LogLine {
   wrong_number    | "its number isn't the next one"
