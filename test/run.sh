@@ -15,7 +15,8 @@ eventually() {
 }
 
 start() {
-  "$PROGRAM" --out live --window 1 --part-target 500ms --segment-target 2s "$@" 2>> log &
+  "$PROGRAM" --out live --window "${window:-1}" --part-target 500ms --segment-target 2s "$@" \
+    2>> "${log_file:-log}" &
   packager=$!
   trap 'kill $packager 2> /dev/null || :' EXIT
 }
@@ -36,6 +37,57 @@ for name in hd sd; do
 done
 stop TERM 143
 grep -q 'hd/playlist.m3u8' live/index.m3u8
+
+# One segmenter hangs, leaving a child that ignores SIGTERM, and another floods its output. Both are
+# restarted, and the sound one isn't disturbed.
+cat > faulty <<'END'
+#!/bin/sh
+case $1 in
+  hung)
+    sh -c 'trap "" TERM; echo $$ >> pids; exec sleep 100' &
+    echo "part $4 0.5"
+    wait ;;
+  noisy) exec yes "$(printf '%01000d' 0)" ;;
+  *) exec ./demo "$@" ;;
+esac
+END
+chmod +x faulty
+is_gone() { ! kill -0 "$1"; }
+
+rm log
+mkfifo log.pipe
+grep --line-buffered -v 'segmenter output' < log.pipe > log &
+log_file=log.pipe
+start --segmenter ./faulty --stall-after 3s -r hd=3000000 -r hung=1 -r noisy=1
+for name in hung noisy; do
+  eventually grep -q "\"restarted\".*\"$name\"" log
+  grep -q '^#EXT-X-GAP' live/$name/playlist.m3u8
+done
+is_gone "$(head -1 pids)" 2> /dev/null
+[ "$(grep -c '"stalled".*"hd"' log)" = 0 ]
+
+# That was hd's second run, so its numbers went on from the first.
+eventually grep -q '^#EXT-X-DISCONTINUITY-SEQUENCE:1' live/hd/playlist.m3u8
+
+# Nothing outlives a packager that's killed.
+stop KILL 137
+for pid in $(cat pids); do eventually is_gone "$pid"; done
+
+# Fifty renditions each announce 2,000 segments at once, into a window of 1,000.
+cat > burst <<'END'
+#!/bin/sh
+awk 'BEGIN { for (i = 0; i < 2000; i++) { print "part", 2*i, 0.5; print "part", 2*i+1, 0.5; print "segment", i } }'
+exec sleep 100
+END
+chmod +x burst
+rm -r live
+window=1000 log_file=log
+start --segmenter ./burst --stall-after 1m $(seq -f '-r r%g=1' 50)
+for name in $(seq -f 'r%g' 50); do
+  eventually grep -q '^segment-1999.ts' live/$name/playlist.m3u8
+  [ "$(grep -c '^segment-' live/$name/playlist.m3u8)" = 1000 ]
+done
+stop TERM 143
 
 code=0
 "$PROGRAM" --out other --segmenter ./missing -r hd=1 2> err || code=$?
