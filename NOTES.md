@@ -12,3 +12,18 @@
 4. Within a rendition, part and segment numbers strictly increase, even across a restart.
 5. A segmenter that stalls is restarted, and the playlist shows a gap there.
 6. Trouble with one segmenter doesn't hold up the other renditions.
+
+## Other rules
+- A segmenter is also restarted, after a gap, if it exits with any code, or if an announcement is garbled, out of order, over a target or of a segment with no parts. Nothing that it prints from then on is used.
+- Only an accepted announcement puts off a stall. Other output goes to the log, but a line of over 64 KB is skipped. A last line with no line ending isn't an announcement.
+- A segmenter is stopped by SIGTERM, and by SIGKILL a second later, along with all that it started.
+- A rendition's segmenter is started at most once in each segment target, and there's no limit on restarts. If it can't be started the first time, the packager exits.
+- Each restart turns the open segment into one gap, however long the outage was. A gap is as long as the segment target, or as its announced parts if they're longer. It keeps those parts, counts as a whole segment, has the URI gap.ts, which never exists, and is followed by a discontinuity.
+- After a gap, part numbers skip the hinted one, and any part that's on disk but wasn't announced.
+- Only the open segment and the newest three whole ones have their parts listed and kept on disk.
+- An announcement is believed: the packager doesn't check that the file is there, or sync it.
+- Expiry only removes files with names like part-7.ts and segment-2.ts. The folder of a rendition that's no longer listed is left alone.
+- If a playlist can't be saved, that rendition's segmenter is stopped and none of its files are removed. The save is tried every second, and then the segmenter is restarted after a gap.
+- Stopping the packager doesn't end the playlists. Its next run in that folder carries on after a gap, from each rendition's window.json, and won't start if that's damaged. With another window size or target, only the numbering carries on. For a new stream, use an empty folder.
+- Only one packager can use a folder at a time.
+- A rendition's name has ASCII letters, digits, - and _, and starts with a letter or a digit. Two names can't differ only in case. A target is at most 24 hours.
