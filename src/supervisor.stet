@@ -84,7 +84,8 @@ fn Supervisor.job(self) -> Job {
 fn Supervisor.follow(edit self, edit process: Segmenter) {
   var deadline = Clock.monotonic() + @settings.stall_after
   loop {
-    output = tasks.limit_waits(max(deadline - Clock.monotonic(), 0s), () => process.read())
+    time_left = max(deadline - Clock.monotonic(), 0s)
+    output = tasks.limit_waits(time_left, () => process.read())
     if tasks.is_canceled() { return }
 
     has_announced = @take_lines(output.lines) catch Refused(e) {
@@ -104,7 +105,9 @@ fn Supervisor.follow(edit self, edit process: Segmenter) {
       return logging.warn("exited", [("status", describe(status))])
     }
 
-    if Clock.monotonic() >= deadline {
+    // Only a read that began after the deadline shows a stall. Since an earlier one, an
+    // announcement may have come while this task was held up by a slow log.
+    if time_left == 0s and not has_announced {
       return logging.log(:warn, "stalled", numbers: [("silent_ms", @settings.stall_after.ms())])
     }
   }
