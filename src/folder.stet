@@ -58,9 +58,15 @@ pub fn Folder.publish(self, window: Window) {
   }
 }
 
-fn Folder.save_window(self, window: Window) { io.save(@window_file(), json.encode(window)) }
+fn Folder.save_window(self, window: Window) {
+  claim if succeeds { io.save(durable: true) returned _ }
+
+  io.save(@window_file(), json.encode(window))
+}
 
 fn Folder.save_playlist(self, window: Window) {
+  claim if succeeds { io.save(durable: true) returned _ }
+
   io.save("{@path}/{playlist.file_name}", playlist.of_window(window))
 }
 
