@@ -7,7 +7,9 @@ import io
 import logging
 import sockets
 import tasks
+import unix { Stderr }
 import ./folder
+import ./log_writer { Pending }
 import ./media { Seconds }
 import ./playlist { BitsPerSecond, Name, Rendition }
 import ./segmenter
@@ -91,6 +93,10 @@ fn serve(options: Options) {
 
 // Returns the exit code.
 fn serve_and_report(options: Options) -> u8 {
+  // A print that nobody reads would hold up every rendition.
+  claim never uses Stdout
+  claim never uses Stderr
+
   serve(options) catch e {
     if tasks.is_canceled() { return 0 }
     match e {
@@ -108,12 +114,20 @@ fn serve_and_report(options: Options) -> u8 {
   0
 }
 
+fn serve_with_queued_log(options: Options) -> u8 {
+  with Pending = log_writer.new_backlog() {
+    with Log = log_writer.QueuedLog {} { log_writer.write_during(() => serve_and_report(options)) }
+  }
+}
+
 fn main() -> u8 {
   options = cli.read<Options>("packager") catch e { return cli.report(e) }
+
+  // This also makes the runtime's own messages JSON, such as the report of a panic.
   with Log = logging.JsonLogger.new() {
     // A signal cancels the work, which then needs long enough to stop the segmenters.
     (exit_code, received) = sockets.until_signal([:int, :term, :hup], segmenter.grace * 5, () => {
-      serve_and_report(options)
+      serve_with_queued_log(options)
     })
 
     if received is some(signal) { Signals.exit_with_signal(signal) }

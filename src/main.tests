@@ -3,8 +3,10 @@ import clock { FakeRandom }
 import exec { FakeExec, FakeStreams, Script, ScriptStep, Scripts }
 import json
 import net
+import sim
 import sockets { FakeSignals }
 import system { Disks, FakeDisk, FakeEnv, FakeLog }
+import ./log_writer { LogStream }
 
 const usual = "--out live --segmenter cut --window 2 --part-target 500ms --segment-target 2s"
 
@@ -14,7 +16,19 @@ with Env = FakeEnv { vars: Map(), arguments: [] },
   Net = FakeStreams.new(),
   Signals = FakeSignals.new(),
   Random = FakeRandom.new(),
-  Log = FakeLog.new()
+  Log = FakeLog.new(),
+  LogStream = LogReader {}
+
+// Whatever reads the packager's standard error. Each write is of about 4 KB at most.
+data LogReader { time_per_write: Duration = 0s }
+
+LogReader is LogStream {
+  fn open(self) -> net.ConnId? { none }
+
+  fn write(self, _stream: net.ConnId?, _lines: Str) -> LogStream.write {
+    if @time_per_write == 0s or tasks.sleep(@time_per_write) is :woke { :done } else { :canceled }
+  }
+}
 
 // Runs the packager for that long, and returns its exit code.
 fn run_for(time: Duration, options: Str = "-r hd=3000000") -> u8 {
@@ -58,7 +72,11 @@ fn listing(name: Str = "hd") -> Text {
 
 // The log's records with that message, without their time, level and message.
 fn logged(message: Str) -> List<Text> {
-  Log.lines.filter_map(line => copy line.cut_text("\"msg\":{json.quote(message)}").1)
+  log = LogStream.write.calls
+    .filter(call => call.result is some(:done))
+    .map(call => copy call.args.lines)
+    .join("")
+  log.lines().filter_map(line => copy line.cut_text("\"msg\":{json.quote(message)}").1)
 }
 
 test "each rendition gets its own segmenter and playlist, and they run at the same time" {
@@ -134,6 +152,64 @@ test "whatever else a segmenter prints goes to the log" {
   expect logged("segmenter output").sorted()
     == [`,"line":"hello","rendition":"hd"}`, `,"line":"no audio","rendition":"hd"}`]
   expect logged("skipped a very long line from the segmenter").size == 1
+}
+
+// The steps of a segmenter that prints 500 lines of 1 KB, all at once, in each of these seconds.
+fn flood(seconds: Int) -> List<ScriptStep> {
+  lines = "{"x".repeat(999)}\n".repeat(500)
+  var steps = List<ScriptStep>()
+  for _ in 0..seconds {
+    steps.append([each(ScriptStep.stdout(lines), :stderr(lines)), :sleep(1s)])
+  }
+
+  steps
+}
+
+test "a flood doesn't hold up another rendition, however slow the log is"
+    with LogStream = LogReader { time_per_write: each(40ms, forever) } {
+  script(flood(2), "noisy")
+  script(steady(9), "hd")
+  began = Clock.monotonic()
+  _ = tasks.all(
+    () => {
+      _ = tasks.sleep(250ms)
+      for hinted in 0..8 {
+        expect listing().ends_with("part-{hinted}.ts")
+        _ = tasks.sleep(500ms)
+      }
+    },
+    () => run_for(4s, "-r hd=1 -r noisy=1"),
+  )
+
+  // Nothing went by the call that blocks, and the log didn't keep the packager from ending.
+  expect Log.lines.is_empty() and Clock.monotonic() - began < 5.5s
+}
+
+test "a slow log drops only the flood, and says how much"
+    with LogStream = LogReader { time_per_write: 20ms } {
+  script(flood(1) + [:stdout("part one\n")], "noisy")
+  script([], "noisy")
+  script([:sleep(100ms), :stderr("no audio\n")] + steady(9), "hd")
+  _ = run_for(4s, "-r hd=1 -r noisy=1")
+
+  output = logged("segmenter output")
+  expect output.has(`,"line":"no audio","rendition":"hd"}`)
+  expect ["refused", "gap", "restarted"].all(message => logged(message).size == 1)
+
+  dropped = logged("dropped segmenter output").sum(record => {
+    count = record.cut_text(`"rendition":"noisy","lines":`).1 else panic("it's noisy's")
+    count.trim_suffix("}").to_int() else panic("that's a number")
+  })
+
+  expect dropped > 0 and output.count(record => record.contains("noisy")) + dropped == 500
+}
+
+test "a log that keeps up gets all of a burst" {
+  sim.set_max_delay(0ms)
+  lines = "x\n".repeat(5000)
+  script([each(ScriptStep.stdout(lines), :stderr(lines))])
+  _ = run_for(1s)
+  expect logged("segmenter output").size == 5000
 }
 
 // The numbers that each of the rendition's segmenters was told to start from.

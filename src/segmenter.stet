@@ -5,6 +5,7 @@ import exec { any_argument }
 import logging
 import streams { LineReader }
 import system
+import tasks
 import ./media { Number }
 import ./playlist { Name }
 
@@ -13,6 +14,11 @@ pub const grace = 1s
 
 // No announcement comes near this. It keeps a line that never ends from filling memory.
 const max_line_bytes = 64 << 10
+
+const lines_per_turn = 100
+
+const output_message: LogLine = "segmenter output"
+const long_line_message: LogLine = "skipped a very long line from the segmenter"
 
 pub data Job { name: Name, folder: Path, first_segment: Number, first_part: Number }
 
@@ -68,17 +74,31 @@ pub fn Segmenter.read(edit self) -> Output {
 // Returns once the segmenter and all that it started are gone, even in a canceled task.
 pub fn Segmenter.stop(take self) { @process.stop_all() }
 
-pub fn log_line(line: Str) { logging.info("segmenter output", [("line", "{line}")]) }
+// Call this before handling each line of a read, which can have thousands. Other renditions need
+// their turns meanwhile, and so does the log's writer, or even a fast log would drop lines.
+pub fn let_others_run(line_index: Int) {
+  if line_index % lines_per_turn == lines_per_turn - 1 { _ = tasks.sleep(0s) }
+}
+
+pub fn log_line(line: Str) { logging.info(output_message, [("line", "{line}")]) }
+
+// Whether a segmenter can cause any number of such records, just by printing.
+pub fn is_about_output(record: system.LogRecord) -> Bool {
+  record.message == output_message or record.message == long_line_message
+}
 
 fn log_lines(lines: [Text]) {
-  for line in lines { log_line(line) }
+  for index, line in lines {
+    let_others_run(index)
+    log_line(line)
+  }
 }
 
 fn split_lines(edit reader: LineReader, take bytes: List<u8>, has_ended: Bool) -> List<Text> {
   var lines = List<Text>()
   loop {
     has_line = reader.next_from_buffer(edit bytes, has_ended) catch streams.LineTooLong(_) {
-      logging.warn("skipped a very long line from the segmenter")
+      logging.warn(long_line_message)
       continue
     }
 

@@ -119,7 +119,8 @@ data Refused { line: Text, reason: LogLine }
 // Returns true if any of the lines added something to the window.
 fn Supervisor.take_lines(edit self, lines: [Text]) -> Bool {
   var has_announced = false
-  for line in lines {
+  for index, line in lines {
+    segmenter.let_others_run(index)
     parsed = media.parse_announcement(line) catch media.Garbled(_) {
       fail Refused { line, reason: "it's garbled" }
     }
