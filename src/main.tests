@@ -237,6 +237,34 @@ test "a segmenter that's slow but within the limit isn't restarted" {
   expect starts() == ["0 0"]
 }
 
+// Stands for whatever keeps a supervisor from its segmenter for a while, such as another
+// rendition's call to a slow disk.
+data HoldUp { time: Duration }
+
+HoldUp is Log {
+  forward is_enabled, line
+
+  fn record(self, record: system.LogRecord) {
+    if record.message == "segmenter output" { Sim.delay(@time.ms()) }
+    Log.record(record)
+  }
+}
+
+test "an announcement that's waiting while the packager is held up prevents a stall" {
+  sim.set_max_delay(0ms)  // A fake that takes time never answers a read that has none left.
+
+  // The first line fills one read of 64 KB, and the deadline passes while it's being logged.
+  script([:sleep(4s), :stdout("{"busy".pad_end(65_535, '.')}\n"), :stdout("part 0 0.5\n")])
+  Env.arguments = "{usual} -r hd=1".words().map(word => copy word)
+  options = cli.read<Options>("packager")
+  with Log = HoldUp { time: 2s } {
+    tasks.cancel_when(() => serve(options), () => { _ = tasks.sleep(8s) })
+  }
+
+  expect Log.lines.count(line => line.contains("busy")) == 1
+  expect starts() == ["0 0"] and listing() == "part-0.ts part-1.ts"
+}
+
 test "chatter doesn't hide a stall, and nor does ignoring SIGTERM prolong one" {
   var steps = List<ScriptStep>()
   for _ in 0..60 {

@@ -106,7 +106,7 @@ fn Supervisor.follow(edit self, edit process: Segmenter) {
     }
 
     // Only a read that began after the deadline shows a stall. Since an earlier one, an
-    // announcement may have come while this task was held up by a slow log.
+    // announcement may have come while this task was held up, as by a slow disk.
     if time_left == 0s and not has_announced {
       return logging.log(:warn, "stalled", numbers: [("silent_ms", @settings.stall_after.ms())])
     }
