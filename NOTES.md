@@ -20,7 +20,8 @@
 - A segmenter is stopped by SIGTERM, and by SIGKILL a second later, along with all that it started.
 - A rendition's segmenter is started at most once in each segment target, and there's no limit on restarts. If it can't be started the first time, the packager exits.
 - Each restart turns the open segment into one gap, however long the outage was. A gap is as long as the segment target, or as its announced parts if they're longer. It keeps those parts, counts as a whole segment, has the URI gap.ts, which never exists, and is followed by a discontinuity.
-- After a gap, part numbers skip the hinted one, and any part that's on disk but wasn't announced.
+- After a gap, part numbers skip the hinted one, and any part that's on disk but wasn't announced. A file that's numbered 2^52 or more is taken for a stray, and is only skipped if the hint would land on it.
+- Numbers end at 2^56. A window that has run out of them counts as one that can't be saved.
 - Only the open segment and the newest three whole ones have their parts listed and kept on disk.
 - An announcement is believed: the packager doesn't check that the file is there, or sync it.
 - Expiry only removes files with names like part-7.ts and segment-2.ts. The folder of a rendition that's no longer listed is left alone.

@@ -27,11 +27,15 @@ pub fn Folder.load_window(self) -> Window? {
   saved = io.read(@window_file()) catch io.Error { reason: :missing, .. } { return none }
   file = @window_file().display()
   window = json.decode_saved<Window>(saved) catch e { fail DamagedWindow { file, reason: "{e}" } }
-  if not window.is_in_range() {
-    fail DamagedWindow { file, reason: "a number is out of range" }
-  }
-
+  @check_range(window)
   window
+}
+
+// Saving checks this too, so the packager never saves a window that it would refuse to load.
+fn Folder.check_range(self, window: Window) {
+  if not window.is_in_range() {
+    fail DamagedWindow { file: @window_file().display(), reason: "a number is out of range" }
+  }
 }
 
 fn Folder.window_file(self) -> Path { "{@path}/window.json" }
@@ -61,6 +65,7 @@ pub fn Folder.publish(self, window: Window) {
 fn Folder.save_window(self, window: Window) {
   claim if succeeds { io.save(durable: true) returned _ }
 
+  @check_range(window)
   io.save(@window_file(), json.encode(window))
 }
 

@@ -352,6 +352,39 @@ test "the packager's next run carries on after a gap" {
   expect listing() == "part-0.ts part-1.ts segment-0.ts part-2.ts gap.ts part-4.ts part-5.ts"
 }
 
+test "a stray part with a huge number stops no run" {
+  stray = "live/hd/part-{each(72_057_594_037_927_935, 1 << 56, 1 << 52)}.ts"
+  Fs.files[stray] = []
+  for run in 0..3 {
+    script(steady(9, first_segment: run, first_part: 2 * run))
+    expect run_for(700ms) == 0 and listing().ends_with("part-{2 * run}.ts part-{2 * run + 1}.ts")
+  }
+
+  expect Fs.files.has(stray)
+}
+
+test "the stream goes on from the highest stray that's jumped, and skips parts up there too" {
+  first = 1 << 52
+  Fs.files["live/hd/part-{first - 1}.ts"] = []
+  script(steady(9, first_part: first))
+  script([])
+  expect run_for(700ms) == 0
+  for number in first..first + 4 { Fs.files["live/hd/part-{number}.ts"] = [] }
+  expect run_for(700ms) == 0 and listing() == "part-{first}.ts gap.ts part-{first + 4}.ts"
+}
+
+test "a window whose numbers have run out isn't saved" {
+  script([:stdout("part 72057594037927936 0.5\n")])
+  io.make_folders("live/hd")
+  io.save(
+    "live/hd/window.json",
+    `{"limits":{"capacity":2,"part_target":0.5,"segment_target":2},"next_part":72057594037927935}`,
+  )
+  expect run_for(3s) == 0 and listing() == "gap.ts part-72057594037927936.ts"
+  expect logged("can't publish").first() is some(record) and record.contains("out of range")
+  expect folder.Folder.create("live", "hd").load_window()?.next_part == 72_057_594_037_927_936
+}
+
 test "no number that a player has seen is used again, whenever the power fails" {
   script(steady(2))
   Disk.power_loss_after = each(0..70)

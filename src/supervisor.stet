@@ -2,7 +2,6 @@
 // so that one which is waiting for its segmenter or for the disk doesn't hold up the others.
 import cli
 import exec
-import io
 import logging
 import tasks
 import ./folder { Folder }
@@ -153,10 +152,9 @@ fn Supervisor.publish_gap(edit self) {
 // A segmenter may have written parts that it never announced. The hint mustn't lead to one of
 // those.
 fn Supervisor.publish_between_segmenters(edit self) {
-  for file in @folder.media_files() {
-    if file is :part(number) { @window.skip_part(number) }
-  }
-
+  on_disk =
+    @folder.media_files().filter_map(file => if file is :part(number) { number } else { none })
+  @window.skip_parts(on_disk)
   @folder.publish(@window)
 }
 
@@ -169,7 +167,7 @@ fn log_gap(window: Window) {
   logging.log(:warn, "gap", numbers: [("segment", window.next_segment)])
 }
 
-fn log_publish_failure(error: io.Error) {
+fn log_publish_failure<E: Shown>(error: E) {
   // Canceling a task also makes its file calls fail, which isn't worth reporting.
   if not tasks.is_canceled() { logging.error("can't publish", [("error", "{error}")]) }
 }

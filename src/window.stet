@@ -138,11 +138,31 @@ pub fn Window.resume(edit self, limits: Limits) {
   @mark_gap()
 }
 
-// Moves the hint beyond a part that was written and never announced.
-pub fn Window.skip_part(edit self, number: Number) {
-  claim @next_part > number and @parts == old @parts and @segments == old @segments
+// No stream counts this far, so a file with such a number is a stray. Jumping past it could use up
+// the numbers that a saved window may have.
+const far_part = 1 << 52
 
-  @next_part = max(@next_part, number + 1)
+// Moves the hint beyond the parts that are on disk, since some may never have been announced.
+pub fn Window.skip_parts(edit self, on_disk: [Number]) {
+  claim every number in on_disk {
+    number != @next_part and (number < @next_part or number >= far_part)
+  }
+
+  claim identical(self, Window { ..old self, next_part: @next_part })
+
+  // No file's name can take the hint anywhere near the end of the numbers.
+  claim @next_part <= max(old @next_part, far_part) + on_disk.size
+
+  numbers = on_disk.sorted()
+  for at, number in numbers {
+    invariant every done in numbers[..at] {
+      done != @next_part and (done < @next_part or done >= far_part)
+    }
+
+    invariant old @next_part <= @next_part <= max(old @next_part, far_part) + at
+
+    if number < far_part or number == @next_part { @next_part = max(@next_part, number + 1) }
+  }
 }
 
 // Makes the open segment a whole one, and slides the window.
