@@ -20,12 +20,26 @@ pub fn Folder.create(out: Path, name: Name) -> Folder {
   folder
 }
 
+const window_file_name = "window.json"
+
 pub data DamagedWindow { file: Text, reason: LogLine }
 
 // Returns the window that an earlier run last published here, if any.
 pub fn Folder.load_window(self) -> Window? {
-  saved = io.read(@window_file()) catch io.Error { reason: :missing, .. } { return none }
-  file = @window_file().display()
+  claim before io.read(path, _) { path == @file("window.json") }
+
+  // Only a missing file means a new stream.
+  claim if succeeds and result is none { io.read failed io.Error { reason: :missing, .. } }
+
+  // Whatever `save_window` wrote is accepted, and gives the same window back.
+  claim every window: Window {
+    every io.read(_, _) returned saved {
+      not (json.spells(saved, window) and window.is_in_range()) or (succeeds and result == window)
+    }
+  }
+
+  saved = io.read(@file(window_file_name)) catch io.Error { reason: :missing, .. } { return none }
+  file = @file(window_file_name).display()
   window = json.decode_saved<Window>(saved) catch e { fail DamagedWindow { file, reason: "{e}" } }
   @check_range(window)
   window
@@ -34,11 +48,14 @@ pub fn Folder.load_window(self) -> Window? {
 // Saving checks this too, so the packager never saves a window that it would refuse to load.
 fn Folder.check_range(self, window: Window) {
   if not window.is_in_range() {
-    fail DamagedWindow { file: @window_file().display(), reason: "a number is out of range" }
+    fail DamagedWindow {
+      file: @file(window_file_name).display(),
+      reason: "a number is out of range",
+    }
   }
 }
 
-fn Folder.window_file(self) -> Path { "{@path}/window.json" }
+fn Folder.file(self, name: Str) -> Path { "{@path}/{name}" }
 
 // Replaces the playlist, and then removes the files that have expired.
 //
@@ -46,14 +63,27 @@ fn Folder.window_file(self) -> Path { "{@path}/window.json" }
 // of announcements, the window may already have slid past the segment that it refers to. So that
 // segment is held until the save has succeeded.
 pub fn Folder.publish(self, window: Window) {
-  claim before Folder.remove(_, file) {
-    Folder.save_playlist(window: window) returned _
+  claim never uses files except [
+    files.read,
+    Folder.save_window,
+    Folder.save_playlist,
+    Folder.remove,
+  ]
+  claim if succeeds { Folder.save_playlist(self, window) returned _ }
+
+  claim before Folder.remove(folder, file) {
+    folder == self
+      and Folder.save_playlist(self, window) returned _
       and not window.hints_at(file)
       and not window.lists(file)
   }
 
   // A later run knows of every number that a player has seen, however this one ends.
-  claim before Folder.save_playlist(_, shown) { Folder.save_window(window: shown) returned _ }
+  claim before Folder.save_playlist(folder, shown) {
+    folder == self and shown == window and Folder.save_window(self, window) returned _
+  }
+
+  claim before Folder.save_window(folder, saved) { folder == self and saved == window }
 
   @save_window(window)
   @save_playlist(window)
@@ -63,16 +93,24 @@ pub fn Folder.publish(self, window: Window) {
 }
 
 fn Folder.save_window(self, window: Window) {
+  claim before io.save(path, saved, _) {
+    path == @file("window.json") and json.spells(saved, window) and window.is_in_range()
+  }
+
   claim if succeeds { io.save(durable: true) returned _ }
 
   @check_range(window)
-  io.save(@window_file(), json.encode(window))
+  io.save(@file(window_file_name), json.encode(window))
 }
 
 fn Folder.save_playlist(self, window: Window) {
+  claim before io.save(path, saved, _) {
+    path == @file("playlist.m3u8") and saved == playlist.of_window(window).bytes
+  }
+
   claim if succeeds { io.save(durable: true) returned _ }
 
-  io.save("{@path}/{playlist.file_name}", playlist.of_window(window))
+  io.save(@file(playlist.file_name), playlist.of_window(window))
 }
 
 // These include files that a segmenter wrote and never announced.
@@ -82,7 +120,9 @@ pub fn Folder.media_files(self) -> List<MediaFile> {
 
 // A file that stays does players no harm, and the next publish tries it again.
 fn Folder.remove(self, file: MediaFile) {
-  io.remove("{@path}/{file.name()}", durable: false) catch e {
+  claim before io.remove(path, _) { path == @file(file.name()) }
+
+  io.remove(@file(file.name()), durable: false) catch e {
     if e.reason is :canceled { return }
     logging.warn("can't remove an expired file", [("error", "{e}")])
   }
