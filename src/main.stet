@@ -26,6 +26,10 @@ claim never uses files except [
   exec.start,
 ]
 
+// And the supervisor's claims cover every call of `publish`, and every start of a segmenter.
+claim never uses folder.Folder.publish except [Supervisor.open, Supervisor.run]
+claim never uses segmenter.Segmenter.start except [Supervisor.run]
+
 // Gathers the parts from one segmenter per rendition into low-latency HLS playlists.
 data Options {
   out: cli.File,                       // where the playlists and media files go
@@ -81,6 +85,8 @@ type InUse {}
 
 // Runs until the task is canceled.
 fn serve(options: Options) {
+  claim before Supervisor.open(_, _, settings) { settings.limits.capacity == options.window }
+
   out = options.out.path()
   io.make_folders(out)
   _lock = io.lock("{out}/", 0s) catch io.Error { reason: :busy, .. } { fail InUse {} }

@@ -5,7 +5,7 @@ import exec
 import logging
 import tasks
 import ./folder { Folder }
-import ./media
+import ./media { Announcement }
 import ./playlist { Name }
 import ./segmenter { CannotStart, Job, Segmenter }
 import ./window { Limits, Window }
@@ -20,9 +20,36 @@ pub data Settings {
 const publish_retry_interval = 1s
 
 pub type Supervisor { name: Name, settings: Settings, folder: Folder, window: Window }
+  // The window has the configured size, whatever size an earlier run's had.
+  claim @window.limits == @settings.limits
+
+  // A supervisor keeps one folder, and never starts its window afresh.
+  claim every method { @continues(old self) }
 
 // Prepares the rendition's folder and its first playlist, which follows on from an earlier run's.
 pub fn Supervisor.open(out: Path, name: Name, settings: Settings) -> Supervisor {
+  // Nothing is listed but a gap and what the earlier run listed, and the numbers go on from there.
+  claim before Folder.publish(folder, window) {
+    window.limits == settings.limits
+      and any Folder.load_window(from) returned loaded {
+        from == folder
+          and if loaded is some(saved) {
+            window.follows(saved)
+              and window.next_part > saved.next_part
+              and window.next_segment > saved.next_segment
+              and every part in window.parts { saved.parts.has(part) }
+              and every segment in window.segments { segment.is_gap or saved.segments.has(segment) }
+          } else {
+            window.parts.is_empty() and window.segments.is_empty()
+          }
+      }
+  }
+
+  claim if succeeds {
+    result.settings.limits == settings.limits
+      and Folder.publish(result.folder, result.window) returned _
+  }
+
   folder = Folder.create(out, name)
   var window = Window.new(settings.limits)
   if folder.load_window() is some(saved) {
@@ -39,17 +66,45 @@ pub fn Supervisor.open(out: Path, name: Name, settings: Settings) -> Supervisor 
 // Runs one segmenter after another, until the task is canceled. Only fails if the first can't
 // start.
 pub fn Supervisor.run(edit self) {
+  // Every playlist carries on from the ones before it, and only adds what a segmenter announced.
+  claim before Folder.publish(folder, window) {
+    folder == old @folder and window.limits == old @settings.limits and window.follows(old @window)
+  }
+
+  claim before Folder.publish(_, window) { adds_only_what_was_read(window, old @window) }
+  claim before Folder.publish(_, window) { follows_all_published(window) }
+
+  // A segmenter starts from the numbers that the playlist hints at, and a restart comes after a
+  // gap.
+  claim before Segmenter.start(_, job) {
+    if Segmenter.start called {
+      last Folder.publish(_, shown) returned _
+        and starts_at_hint(job, shown)
+        and shown.ends_with_gap()
+    } else {
+      starts_at_hint(job, old @window)
+    }
+  }
+
   with Log = log_fields(@name) {
     var restarts = 0
     while not tasks.is_canceled() {
+      invariant @continues(old self)
+      invariant adds_only_what_was_read(@window, old @window)
+      invariant follows_all_published(@window)
+      invariant if Segmenter.start called {
+        last Folder.publish(_, shown) returned _ and shown == @window and @window.ends_with_gap()
+      } else {
+        @window == old @window
+      }
+
       next_start = Clock.monotonic() + @settings.restart_interval
       @run_segmenter(restarts) catch CannotStart(e) {
         if restarts == 0 { fail e }
         logging.error("can't restart the segmenter", [("error", e.reason)])
       }
 
-      if tasks.is_canceled() { return }
-      @publish_gap()
+      if tasks.is_canceled() or not @publish_gap() { return }
       _ = tasks.sleep(max(next_start - Clock.monotonic(), 0s))
       restarts += 1
     }
@@ -58,6 +113,8 @@ pub fn Supervisor.run(edit self) {
 
 // Returns once the segmenter is gone, so two never write to the folder at the same time.
 fn Supervisor.run_segmenter(edit self, restarts: Int) {
+  claim after Segmenter.start(_, _) returned _ { Segmenter.stop called }
+
   var process = Segmenter.start(@settings.program, @job())
   logging.log(:info, if restarts == 0 { "started" } else { "restarted" }, numbers: [
     ("segment", @window.next_segment),
@@ -81,8 +138,20 @@ fn Supervisor.job(self) -> Job {
 // Publishes what the segmenter announces, until the task is canceled or something goes wrong, which
 // it logs. Lines that arrive together share one new playlist.
 fn Supervisor.follow(edit self, edit process: Segmenter) {
+  claim adds_only_what_was_read(@window, old @window) and follows_all_published(@window)
+  claim before Folder.publish(folder, window) {
+    folder == old @folder
+      and window.limits == old @settings.limits
+      and window.follows(old @window)
+      and adds_only_what_was_read(window, old @window)
+      and follows_all_published(window)
+  }
+
   var deadline = Clock.monotonic() + @settings.stall_after
   loop {
+    invariant @continues(old self)
+    invariant adds_only_what_was_read(@window, old @window) and follows_all_published(@window)
+
     time_left = max(deadline - Clock.monotonic(), 0s)
     output = tasks.limit_waits(time_left, () => process.read())
     if tasks.is_canceled() { return }
@@ -117,6 +186,15 @@ data Refused { line: Text, reason: LogLine }
 
 // Returns true if any of the lines added something to the window.
 fn Supervisor.take_lines(edit self, lines: [Text]) -> Bool {
+  claim every part in @window.parts {
+    (old @window).parts.has(part)
+      or announces(lines, :part(part.number, part.length, part.is_independent))
+  }
+
+  claim every segment in @window.segments {
+    (old @window).segments.has(segment) or announces(lines, :segment(segment.number))
+  }
+
   var has_announced = false
   for index, line in lines {
     segmenter.let_others_run(index)
@@ -135,17 +213,28 @@ fn Supervisor.take_lines(edit self, lines: [Text]) -> Bool {
   has_announced
 }
 
-// Keeps trying until the gap is in the playlist, or the task is canceled.
-fn Supervisor.publish_gap(edit self) {
+// Keeps trying until the gap is in the playlist. Returns false if the task is canceled first.
+fn Supervisor.publish_gap(edit self) -> Bool {
+  claim if result {
+    last Folder.publish(_, shown) returned _ and shown == @window and @window.ends_with_gap()
+  }
+
+  claim adds_only_what_was_read(@window, old @window) and follows_all_published(@window)
+
   log_gap(@window)
   @window.mark_gap()
   loop {
+    invariant @continues(old self)
+    invariant adds_only_what_was_read(@window, old @window) and follows_all_published(@window)
+    invariant @window.ends_with_gap()
+
     @publish_between_segmenters() catch e {
       log_publish_failure(e)
       if tasks.sleep(publish_retry_interval) is :woke { continue }
+      return false
     }
 
-    return
+    return true
   }
 }
 
@@ -177,5 +266,41 @@ fn describe(status: exec.ExitStatus) -> LogLine {
     :exited(code) => "exit code {code}"
     :killed(signal) => "signal {signal}"
     else => "{status}"
+  }
+}
+
+spec fn Supervisor.continues(self, earlier: Supervisor) -> Bool {
+  @folder == earlier.folder
+    and @settings.limits == earlier.settings.limits
+    and @window.follows(earlier.window)
+}
+
+spec fn starts_at_hint(job: Job, window: Window) -> Bool {
+  job.first_part == window.next_part and job.first_segment == window.next_segment
+}
+
+// A publish that failed counts too, since players may have seen its playlist.
+spec fn follows_all_published(window: Window) -> Bool {
+  every Folder.publish(_, earlier) returned _ { window.follows(earlier) }
+    and every Folder.publish(_, earlier) failed _ { window.follows(earlier) }
+}
+
+// Whether all that the window lists is a gap, was in the first one, or was read from a segmenter.
+spec fn adds_only_what_was_read(window: Window, first: Window) -> Bool {
+  every part in window.parts {
+    first.parts.has(part) or was_read(:part(part.number, part.length, part.is_independent))
+  }
+    and every segment in window.segments {
+      segment.is_gap or first.segments.has(segment) or was_read(:segment(segment.number))
+    }
+}
+
+spec fn was_read(announcement: Announcement) -> Bool {
+  any Segmenter.read returned output { announces(output.lines, announcement) }
+}
+
+spec fn announces(lines: [Text], announcement: Announcement) -> Bool {
+  any line in lines {
+    media.parse_announcement(line) returns some(parsed) and parsed == announcement
   }
 }

@@ -39,9 +39,7 @@ pub type Window {
   claim every part in @parts { part.number < @next_part and part.segment <= @next_segment }
 
   // No number is ever handed out again.
-  claim every method {
-    @next_part >= old @next_part and @next_segment >= old @next_segment
-  }
+  claim every method { @follows(old self) }
 
 pub Window is Json { is_saved = true }
 
@@ -178,6 +176,19 @@ fn Window.close_segment(edit self, length: Seconds, is_gap: Bool) {
   first_with_parts = @next_segment - min(@segments.size, segments_with_parts)
   @parts.retain(part => part.segment >= first_with_parts)
 }
+
+// Whether a player that has seen the earlier window can be shown this one: the hint hasn't moved
+// back, and whatever is new has a higher number than all that was there.
+pub spec fn Window.follows(self, earlier: Window) -> Bool {
+  @next_part >= earlier.next_part
+    and @next_segment >= earlier.next_segment
+    and every part in @parts { earlier.parts.has(part) or part.number >= earlier.next_part }
+    and every segment in @segments {
+      earlier.segments.has(segment) or segment.number >= earlier.next_segment
+    }
+}
+
+pub spec fn Window.ends_with_gap(self) -> Bool { @segments.last() is some(last) and last.is_gap }
 
 // Whether this window's playlist lists the file.
 pub spec fn Window.lists(self, file: MediaFile) -> Bool {
