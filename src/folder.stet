@@ -78,6 +78,9 @@ pub fn Folder.publish(self, window: Window) {
       and not window.lists(file)
   }
 
+  // No player is sent to a file that's gone.
+  claim before Folder.remove(_, file) { not playlist.names(playlist.of_window(window).bytes, file) }
+
   // A later run knows of every number that a player has seen, however this one ends.
   claim before Folder.save_playlist(folder, shown) {
     folder == self and shown == window and Folder.save_window(self, window) returned _

@@ -1,4 +1,4 @@
-import ./samples { add_segments, window_after }
+import ./samples { add_segments, tell, window_after }
 
 test "a new playlist has only a hint at the first part" {
   expect of_window(window_after([])) == """
@@ -57,6 +57,33 @@ test "a discontinuity is counted once it has left the window" {
   add_segments(edit window, 1)
   expect of_window(window).contains("#EXT-X-DISCONTINUITY-SEQUENCE:1\n")
   expect not of_window(window).contains("#EXT-X-DISCONTINUITY\n")
+}
+
+type Step = part | segment | gap
+type SmallCapacity = Int where 1 <= it <= 5
+
+test "each part is listed just before its own segment" (
+  capacity: SmallCapacity,
+  steps: List<Step>,
+) {
+  var window = window_after([], capacity)
+  for step in steps {
+    match step {
+      :part => tell(edit window, "part {window.next_part} 0.000001")
+      :segment => add_segments(edit window, 1)
+      :gap => window.mark_gap()
+    }
+
+    // A player counts segments by their URIs.
+    var segment = window.first_segment(), found = List<(Text, Int)>()
+    for line in of_window(window).lines() {
+      if line.starts_with("#EXT-X-PART:") { found.push((line.split('"').list()[1], segment)) }
+      if not line.starts_with("#") { segment += 1 }
+    }
+
+    expect found == window.parts.map(part => ("part-{part.number}.ts", Int(part.segment)))
+    expect segment == window.next_segment
+  }
 }
 
 test "the index names each rendition's playlist" {
