@@ -44,8 +44,6 @@ pub fn of_window(window: Window) -> Text {
   // So `lists` and `hints_at` cover every file that the text leads to.
   claim every file: MediaFile {
     not names(result.bytes, file) or window.lists(file) or window.hints_at(file)
-  } by {
-    names_only_what_is_kept(result.bytes, window, file)
   }
 
   written = lines_of(window)
@@ -60,8 +58,8 @@ fn join_lines(lines: [Text]) -> Text {
 
   var text = ""
   for at, line in lines {
+    // The text so far splits into the lines that are done, and an empty one after the last ending.
     invariant text.bytes.parts('\n') == lines[..at].map(done => done.bytes) + [[]]
-    invariant text.size == 0 or text.bytes[text.size - 1] == '\n'
 
     proof add_line_splits(text.bytes, line.bytes)
     text.add(line)

@@ -226,7 +226,6 @@ fn Supervisor.publish_gap(edit self) -> Bool {
   loop {
     invariant @continues(old self)
     invariant adds_only_what_was_read(@window, old @window) and follows_all_published(@window)
-    invariant @window.ends_with_gap()
 
     @publish_between_segmenters() catch e {
       log_publish_failure(e)

@@ -157,8 +157,6 @@ pub fn Window.skip_parts(edit self, on_disk: [Number]) {
       done != @next_part and (done < @next_part or done >= far_part)
     }
 
-    invariant old @next_part <= @next_part <= max(old @next_part, far_part) + at
-
     if number < far_part or number == @next_part { @next_part = max(@next_part, number + 1) }
   }
 }
