@@ -9,6 +9,8 @@ import ./window { Window }
 
 // Saves the multivariant playlist, beside the renditions' folders.
 pub fn save_index(out: Path, renditions: [Rendition]) {
+  claim never uses files except [io.save]
+
   io.save("{out}/index.m3u8", playlist.index(renditions))
 }
 
@@ -96,6 +98,7 @@ pub fn Folder.publish(self, window: Window) {
 }
 
 fn Folder.save_window(self, window: Window) {
+  claim never uses files except [io.save]
   claim before io.save(path, saved, _) {
     path == @file("window.json") and json.spells(saved, window) and window.is_in_range()
   }
@@ -107,6 +110,7 @@ fn Folder.save_window(self, window: Window) {
 }
 
 fn Folder.save_playlist(self, window: Window) {
+  claim never uses files except [io.save]
   claim before io.save(path, saved, _) {
     path == @file("playlist.m3u8") and saved == playlist.of_window(window).bytes
   }
@@ -123,6 +127,7 @@ pub fn Folder.media_files(self) -> List<MediaFile> {
 
 // A file that stays does players no harm, and the next publish tries it again.
 fn Folder.remove(self, file: MediaFile) {
+  claim never uses files except [io.remove]
   claim before io.remove(path, _) { path == @file(file.name()) }
 
   io.remove(@file(file.name()), durable: false) catch e {
