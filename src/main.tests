@@ -1,6 +1,7 @@
 // These tests run the real main with a fake disk, scripted segmenters and simulated time.
 import clock { FakeRandom }
 import exec { FakeExec, FakeStreams, Script, ScriptStep, Scripts }
+import file_details
 import json
 import net
 import sim
@@ -445,6 +446,25 @@ test "two packagers can't share a folder" {
     },
   ) == (0, 1)
   expect Exec.calls.size == 1
+}
+
+test "a packager whose folder was removed stays out of the next one's" {
+  for _ in 0..3 { script(steady(20)) }
+  run_while(9s, () => {
+    _ = tasks.sleep(3.2s)
+    io.remove_tree("live")
+    run_while(2s, () => {
+      _ = tasks.sleep(400ms)
+      expect listing() == "part-0.ts"
+    })
+  })
+}
+
+test "two renditions can't share a folder through a link" {
+  for name in ["hd", "720p"] { script(steady(9), name) }
+  io.make_folders("live/720p")
+  file_details.make_symlink("720p", "live/hd")
+  expect run_for(1s, "-r 720p=1 -r hd=1") == 1 and Exec.calls.is_empty()
 }
 
 test "a wrong command line starts nothing" {
