@@ -460,6 +460,67 @@ test "a packager whose folder was removed stays out of the next one's" {
   })
 }
 
+type Replacement = remove | move | relink
+type Tenths = Int where 1 <= it <= 70
+
+test "a packager has its folder to itself, whatever became of the one that had that name" (
+  replacement: Replacement,
+  replaced_after: Tenths,
+  started_after: Tenths,
+  first_segments: Tenths,  // The first packager's segmenter may be running, stalled or restarted.
+) {
+  script(steady(first_segments), "hd")
+  Exec.register("cut", Script { steps: [:sleep(24h)] })
+  for name in ["disk1", "disk2"] { io.make_folders("./{name}") }
+  if replacement is :relink { file_details.make_symlink("disk1", "live") }
+
+  run_while(22s, () => {
+    _ = tasks.sleep(100ms * replaced_after)
+    match replacement {
+      :remove => io.remove_tree("live")
+      :move => io.rename("live", "yesterday")
+      :relink => {
+        io.remove("live")
+        file_details.make_symlink("disk2", "live")
+      }
+    }
+
+    _ = tasks.sleep(100ms * started_after)
+    _ = tasks.all(
+      () => {
+        // The second packager hears nothing from its segmenter, so nothing may change.
+        _ = tasks.sleep(100ms)
+        Fs.files["{if replacement is :relink { "disk2" } else { "live" }}/hd/part-0.ts"] = []
+        saved = io.read("live/hd/window.json")
+        for _ in 0..70 {
+          expect listing() == "part-0.ts" and io.exists("live/hd/part-0.ts")
+          expect io.read("live/hd/window.json") == saved
+          _ = tasks.sleep(100ms)
+        }
+      },
+      () => run_for(7.5s, "-r hd=1 --stall-after 1m"),
+    )
+  })
+}
+
+test "the packager starts just if each rendition's name leads to a folder of its own" {
+  Exec.register("cut", Script { steps: [:sleep(24h)] })
+  for name in ["x", "y"] { io.make_folders("live/{name}") }
+
+  // Where the names b and c lead. The packager makes a, b and c if they're missing.
+  b = each("b", "a", "x")
+  c = each("c", "a", "b", "x", "y")
+  if b != "b" { file_details.make_symlink(system.any_path(b), "live/b") }
+  if c != "c" { file_details.make_symlink(system.any_path(c), "live/c") }
+
+  exit_code = run_for(1s, "-r a=1 -r b=1 -r c=1")
+  if Set.of(["a", b, if c == "b" { b } else { c }]).size == 3 {
+    expect exit_code == 0 and Exec.calls.size == 3
+  } else {
+    expect exit_code == 1 and Exec.calls.is_empty() and not io.exists("live/a/playlist.m3u8")
+  }
+}
+
 test "two renditions can't share a folder through a link" {
   for name in ["hd", "720p"] { script(steady(9), name) }
   io.make_folders("live/720p")
