@@ -27,5 +27,6 @@
 - Expiry only removes files with names like part-7.ts and segment-2.ts. The folder of a rendition that's no longer listed is left alone.
 - If a playlist can't be saved, that rendition's segmenter is stopped and none of its files are removed. The save is tried every second, and then the segmenter is restarted after a gap.
 - Stopping the packager doesn't end the playlists. Its next run in that folder carries on after a gap, from each rendition's window.json, and won't start if that's damaged. With another window size or target, only the numbering carries on. For a new stream, use an empty folder.
-- Only one packager can use a folder at a time.
+- Only one packager can use a folder at a time. If `--out` is removed, moved or replaced while the packager runs, its playlists count as ones that can't be saved, since another packager may be using the new folder.
+- The packager won't start if links make two renditions share a folder, or if a rendition's folder or window.json is a link that leads out of `--out`.
 - A rendition's name has ASCII letters, digits, - and _, and starts with a letter or a digit. Two names can't differ only in case. A target is at most 24 hours.

@@ -5,6 +5,7 @@ import json
 import logging
 import ./media { MediaFile }
 import ./playlist { Name, Rendition }
+import ./root { Root }
 import ./window { Window }
 
 // Saves the multivariant playlist, beside the renditions' folders.
@@ -14,13 +15,9 @@ pub fn save_index(out: Path, renditions: [Rendition]) {
   io.save("{out}/index.m3u8", playlist.index(renditions))
 }
 
-pub type Folder { pub readonly path: Path }
+pub type Folder { root: Root, pub readonly path: Path }
 
-pub fn Folder.create(out: Path, name: Name) -> Folder {
-  folder = Folder { path: "{out}/{name}" }
-  io.make_folders(folder.path)
-  folder
-}
+pub fn Folder.new(root: Root, name: Name) -> Folder { Folder { root, path: root.path_of(name) } }
 
 const window_file_name = "window.json"
 
@@ -90,8 +87,12 @@ pub fn Folder.publish(self, window: Window) {
 
   claim before Folder.save_window(folder, saved) { folder == self and saved == window }
 
+  // A save can take a while, so each step checks the folder again.
+  @root.check_is_ours()
   @save_window(window)
+  @root.check_is_ours()
   @save_playlist(window)
+  @root.check_is_ours()
   for file in @media_files() {
     if window.has_expired(file) { @remove(file) }
   }

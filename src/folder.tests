@@ -4,9 +4,10 @@ import ./samples { add_segments, tell, window_after }
 with Fs, Disk, FileInfo, FileControl = FakeDisk.new(), Log = FakeLog.new()
 
 fn folder_with(names: [Str]) -> Folder {
-  folder = Folder.create("live", "hd")
+  (out, _lock) = Root.lock("live")
+  out.make_folders(["hd"])
   for name in names { io.save("live/hd/{name}", "media") }
-  folder
+  Folder.new(out, "hd")
 }
 
 fn media_names() -> List<Text> {

@@ -12,6 +12,7 @@ import ./folder
 import ./log_writer { Pending }
 import ./media { Seconds }
 import ./playlist { BitsPerSecond, Name, Rendition }
+import ./root { InUse, Replaced, Root, SharedFolder }
 import ./segmenter
 import ./supervisor { Settings, Supervisor }
 import ./window { Capacity, Limits }
@@ -81,19 +82,16 @@ fn Options.settings(self) -> Settings {
   }
 }
 
-type InUse {}
-
 // Runs until the task is canceled.
 fn serve(options: Options) {
   claim before Supervisor.open(_, _, settings) { settings.limits.capacity == options.window }
 
-  out = options.out.path()
-  io.make_folders(out)
-  _lock = io.lock("{out}/", 0s) catch io.Error { reason: :busy, .. } { fail InUse {} }
-
+  (out, _lock) = Root.lock(options.out.path())
   renditions = options.renditions.map(((name, bandwidth)) => Rendition { name, bandwidth })
+  out.make_folders(renditions.map(each => copy each.name))
+
   var supervisors = renditions.map(each => Supervisor.open(out, each.name, options.settings()))
-  folder.save_index(out, renditions)
+  folder.save_index(out.path, renditions)
   tasks.each(edit supervisors, (_, edit each) => each.run())
 }
 
@@ -107,6 +105,11 @@ fn serve_and_report(options: Options) -> u8 {
     if tasks.is_canceled() { return 0 }
     match e {
       InUse(_) => logging.error("another packager is using the folder")
+      SharedFolder(names) => logging.error("two renditions share a folder", [
+        ("first", "{names.first}"),
+        ("second", "{names.second}"),
+      ])
+      Replaced(error) => logging.error("can't use the folder", [("error", "{error}")])
       io.Error(error) => logging.error("can't use the folder", [("error", "{error}")])
       folder.DamagedWindow(damage) =>
         logging.error("can't resume", [("file", "{damage.file}"), ("error", damage.reason)])

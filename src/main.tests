@@ -383,7 +383,8 @@ test "a window whose numbers have run out isn't saved" {
   )
   expect run_for(3s) == 0 and listing() == "gap.ts part-72057594037927936.ts"
   expect logged("can't publish").first() is some(record) and record.contains("out of range")
-  expect folder.Folder.create("live", "hd").load_window()?.next_part == 72_057_594_037_927_936
+  (out, _lock) = Root.lock("live")
+  expect folder.Folder.new(out, "hd").load_window()?.next_part == 72_057_594_037_927_936
 }
 
 test "no number that a player has seen is used again, whenever the power fails" {
@@ -458,6 +459,8 @@ test "a packager whose folder was removed stays out of the next one's" {
       expect listing() == "part-0.ts"
     })
   })
+
+  expect logged("can't publish").any(record => record.contains("has been replaced"))
 }
 
 type Replacement = remove | move | relink

@@ -7,6 +7,7 @@ import tasks
 import ./folder { Folder }
 import ./media { Announcement }
 import ./playlist { Name }
+import ./root { Root }
 import ./segmenter { CannotStart, Job, Segmenter }
 import ./window { Limits, Window }
 
@@ -26,8 +27,8 @@ pub type Supervisor { name: Name, settings: Settings, folder: Folder, window: Wi
   // A supervisor keeps one folder, and never starts its window afresh.
   claim every method { @continues(old self) }
 
-// Prepares the rendition's folder and its first playlist, which follows on from an earlier run's.
-pub fn Supervisor.open(out: Path, name: Name, settings: Settings) -> Supervisor {
+// Publishes the rendition's first playlist, which follows on from an earlier run's.
+pub fn Supervisor.open(root: Root, name: Name, settings: Settings) -> Supervisor {
   // Nothing is listed but a gap and what the earlier run listed, and the numbers go on from there.
   claim before Folder.publish(folder, window) {
     window.limits == settings.limits
@@ -50,7 +51,7 @@ pub fn Supervisor.open(out: Path, name: Name, settings: Settings) -> Supervisor 
       and Folder.publish(result.folder, result.window) returned _
   }
 
-  folder = Folder.create(out, name)
+  folder = Folder.new(root, name)
   var window = Window.new(settings.limits)
   if folder.load_window() is some(saved) {
     window = saved
