@@ -306,6 +306,15 @@ test "a bad announcement restarts the segmenter, and nothing after it is used" {
   expect logged("refused").size == 1
 }
 
+test "a segmenter whose clock has all but stopped can't make its playlist grow without end" {
+  var lines = ""
+  for number in 0..4000 { lines.add("part {number} 0.000001\n") }
+  script([:stdout(lines)])
+  script([])
+  _ = run_for(3s)
+  expect logged("refused").size == 1 and starts() == ["0 0", "1 2501"]
+}
+
 test "the hint skips parts that a stalled segmenter wrote and never announced" {
   script([:stdout("part 0 0.5\n")])
   script([])
