@@ -38,6 +38,19 @@ pub type Window {
   claim every i in 1..@parts.size { @parts[i - 1].number < @parts[i].number }
   claim every part in @parts { part.number < @next_part and part.segment <= @next_segment }
 
+  // The limits bound a window's size, whatever a segmenter announces. Only the newest segments keep
+  // their parts, and none gets more than one for each millisecond that it may last.
+  claim every method {
+    @next_segment == old @next_segment or every part in @parts { part.segment >= @next_segment - 3 }
+  }
+
+  claim every method {
+    every part in @parts {
+      (old @parts).has(part)
+        or @parts_of(part.segment).size <= @limits.segment_target.units / 1000 + 500
+    }
+  }
+
   // No number is ever handed out again.
   claim every method { @follows(old self) }
 
