@@ -11,6 +11,13 @@ pub data Limits {
   segment_target: Seconds,  // the longest segment, once that's rounded to whole seconds
 }
 
+// A segment has to be shorter than this, to round to at most the target.
+fn Limits.too_long(self) -> Seconds { @segment_target + 0.5 }
+
+// One for each millisecond, which is the lowest part target and less than a frame of audio or
+// video. Every publish goes through all the parts, and the other renditions wait meanwhile.
+fn Limits.max_parts(self) -> Int { @too_long().units / 1000 }
+
 pub data Part { number: Number, segment: Number, length: Seconds, is_independent: Bool }
 
 // A gap is a segment that its segmenter never finished. It has no file, but may have some parts.
@@ -67,6 +74,7 @@ pub table Refusal | message: LogLine {
   wrong_number    | "its number isn't the next one"
   bad_part_length | "its length is zero or less, or is over the part target"
   long_segment    | "it makes the segment longer than the segment target"
+  too_many_parts  | "the segment has too many parts"
   empty_segment   | "the segment has no parts"
 }
 
@@ -107,7 +115,8 @@ pub fn Window.add(edit self, announcement: Announcement) {
     :part(number, length, is_independent) => {
       if number != @next_part { fail Refusal.wrong_number }
       if not (0 < length <= @limits.part_target) { fail Refusal.bad_part_length }
-      if @open_length() + length >= @limits.segment_target + 0.5 { fail Refusal.long_segment }
+      if @open_length() + length >= @limits.too_long() { fail Refusal.long_segment }
+      if @parts_of(@next_segment).size >= @limits.max_parts() { fail Refusal.too_many_parts }
       @parts.push(Part { number, segment: @next_segment, length, is_independent })
       @next_part += 1
     }

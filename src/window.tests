@@ -39,6 +39,16 @@ test "a segment's length has to round to at most the segment target" {
   expect window.segments[0].length == 2.499999
 }
 
+test "parts of a millisecond can fill a segment, and the next segment has room for as many" {
+  var window = window_after([])
+  for segment in 0..2 {
+    for _ in 0..2499 { tell(edit window, "part {window.next_part} 0.001") }
+    tell(edit window, "part {window.next_part} 0.000001")
+    expect tell(edit window, "part {window.next_part} 0.000001") fails Refusal.too_many_parts
+    tell(edit window, "segment {segment}")
+  }
+}
+
 test "a segment needs a part" {
   expect window_after(["part 0 0.5", "segment 0", "segment 1"]) fails Refusal.empty_segment
 }

@@ -89,6 +89,20 @@ for name in $(seq -f 'r%g' 50); do
 done
 stop TERM 143
 
+# A segmenter announces parts of a microsecond, for as long as it's left to run.
+cat > tiny <<'END'
+#!/bin/sh
+exec awk -v part="$4" 'BEGIN { for (;;) printf "part %d 0.000001\n", part++ }'
+END
+chmod +x tiny
+rm -r live log
+window=6
+start --segmenter ./tiny -r hd=1
+eventually grep -q '"restarted".*"restarts":2' log
+stop TERM 143
+[ "$(grep -c '^#EXT-X-PART:' live/hd/playlist.m3u8)" -le 10000 ]
+grep -q 'too many parts' log
+
 code=0
 "$PROGRAM" --out other --segmenter ./missing -r hd=1 2> err || code=$?
 [ $code = 1 ]
