@@ -277,6 +277,13 @@ test "chatter doesn't hide a stall, and nor does ignoring SIGTERM prolong one" {
   expect starts() == ["0 0", "1 1"] and Exec.signals.has(:kill)
 }
 
+test "a stalled segmenter's last words are logged, even with no line ending" {
+  script([:stderr("waiting for the camera...")])
+  script([])
+  _ = run_for(6s)
+  expect logged("segmenter output") == [`,"line":"waiting for the camera...","rendition":"hd"}`]
+}
+
 test "a segmenter that exits is restarted, and its unfinished line isn't used" {
   code = each(0, 3)
   Exec.register_once("cut", Script {
