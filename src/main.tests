@@ -284,6 +284,30 @@ test "a stalled segmenter's last words are logged, even with no line ending" {
   expect logged("segmenter output") == [`,"line":"waiting for the camera...","rendition":"hd"}`]
 }
 
+type Chatter { is_error: Bool, ends_line: Bool }
+type Ending = exit | stall | shutdown
+
+test "all that a segmenter prints is logged once, however it ends" (
+  chatter: List<Chatter>,
+  ending: Ending,
+) {
+  var steps = List<ScriptStep>(), output = "", errors = ""
+  for at, piece in chatter {
+    text = if piece.ends_line { "word{at}\n" } else { "word{at}" }
+    steps.push(if piece.is_error { :stderr(text) } else { :stdout(text) })
+    edit printed = if piece.is_error { errors } else { output }
+    printed.add(text)
+  }
+
+  if ending is :exit { Exec.register_once("cut", Script { steps }) } else { script(steps) }
+  script([])
+  _ = run_for(if ending is :stall { 6s } else { 1s })
+
+  expected =
+    (output.lines() + errors.lines()).map(line => ",\"line\":\"{line}\",\"rendition\":\"hd\"}")
+  expect logged("segmenter output").sorted() == expected.sorted()
+}
+
 test "a segmenter that exits is restarted, and its unfinished line isn't used" {
   code = each(0, 3)
   Exec.register_once("cut", Script {
