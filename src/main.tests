@@ -319,7 +319,8 @@ test "a segmenter that exits is restarted, and its unfinished line isn't used" {
   _ = run_for(3s)
   expect starts() == ["0 0", "1 2"] and listing() == "part-0.ts gap.ts part-2.ts"
   expect logged("exited") == [",\"status\":\"exit code {code}\",\"rendition\":\"hd\"}"]
-  expect logged("segmenter output") == [`,"line":"bye","rendition":"hd"}`]
+  expect logged("segmenter output")
+    == [`,"line":"part 1 0.5","rendition":"hd"}`, `,"line":"bye","rendition":"hd"}`]
 }
 
 test "a segmenter that keeps failing adds one gap for each segment target" {

@@ -60,10 +60,7 @@ pub fn Segmenter.read(edit self) -> Output {
       // An unfinished last line is left out, since "part 7 0.5" may be the start of "part 7 0.55".
       :output(_, bytes) => output.lines.append(split_lines(edit @output, bytes, has_ended: false))
       :error(_, bytes) => log_lines(split_lines(edit @errors, bytes, has_ended: false))
-      :exited(_, result) => {
-        log_lines(split_lines(edit @errors, [], has_ended: true))
-        output.exit = result.status
-      }
+      :exited(_, result) => output.exit = result.status
       :writable(_) => panic("a segmenter is sent no input")
     }
   }
@@ -72,7 +69,13 @@ pub fn Segmenter.read(edit self) -> Output {
 }
 
 // Returns once the segmenter and all that it started are gone, even in a canceled task.
-pub fn Segmenter.stop(take self) { @process.stop_all() }
+pub fn Segmenter.stop(take self) {
+  @process.stop_all()
+
+  // An unfinished last line announces nothing, but it may say what went wrong.
+  log_lines(split_lines(edit @output, [], has_ended: true))
+  log_lines(split_lines(edit @errors, [], has_ended: true))
+}
 
 // Call this before handling each line of a read, which can have thousands. Other renditions need
 // their turns meanwhile, and so does the log's writer, or even a fast log would drop lines.
