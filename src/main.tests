@@ -473,6 +473,14 @@ test "SIGTERM stops the segmenters" {
   expect listing() == "part-0.ts part-1.ts segment-0.ts part-2.ts"
 }
 
+test "stopping the packager logs no error, even in the middle of a restart" {
+  Exec.register("cut", Script { code: 1 })
+
+  // The restart is due after two seconds, and in some runs it's held up.
+  simulate(only: [:slow], () => { _ = run_for(2.1s) })
+  expect logged("can't restart the segmenter") == []
+}
+
 test "a segmenter that can't be started ends the packager" {
   Exec.register("cut", Script { runnable: false })
   expect run_for(1m) == 1 and logged("can't start the segmenter").size == 1
