@@ -473,12 +473,12 @@ test "SIGTERM stops the segmenters" {
   expect listing() == "part-0.ts part-1.ts segment-0.ts part-2.ts"
 }
 
-test "stopping the packager logs no error, even in the middle of a restart" {
-  Exec.register("cut", Script { code: 1 })
+test "stopping the packager logs no error, whatever it's in the middle of" {
+  Exec.register("cut", Script { steps: steady(1), code: 1 })
 
-  // The restart is due after two seconds, and in some runs it's held up.
-  simulate(only: [:slow], () => { _ = run_for(2.1s) })
-  expect logged("can't restart the segmenter") == []
+  // By then it has started, published, marked a gap and restarted, unless one of those is held up.
+  simulate(only: [:slow], () => { expect run_for(2.1s) == 0 })
+  expect LogStream.write.calls.all(call => not call.args.lines.contains(`"level":"error"`))
 }
 
 test "a segmenter that can't be started ends the packager" {
