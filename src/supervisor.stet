@@ -102,7 +102,7 @@ pub fn Supervisor.run(edit self) {
       next_start = Clock.monotonic() + @settings.restart_interval
       @run_segmenter(restarts) catch CannotStart(e) {
         if restarts == 0 { fail e }
-        logging.error("can't restart the segmenter", [("error", e.reason)])
+        log_failure("can't restart the segmenter", e.reason)
       }
 
       if tasks.is_canceled() or not @publish_gap() { return }
@@ -164,7 +164,7 @@ fn Supervisor.follow(edit self, edit process: Segmenter) {
     if has_announced {
       // Nothing can expire until a playlist is saved, so a segmenter that ran on would fill the
       // disk.
-      @folder.publish(@window) catch e { return log_publish_failure(e) }
+      @folder.publish(@window) catch e { return log_failure("can't publish", "{e}") }
 
       // Counting from after the save keeps a slow disk from being taken for a stall.
       deadline = Clock.monotonic() + @settings.stall_after
@@ -229,7 +229,7 @@ fn Supervisor.publish_gap(edit self) -> Bool {
     invariant adds_only_what_was_read(@window, old @window) and follows_all_published(@window)
 
     @publish_between_segmenters() catch e {
-      log_publish_failure(e)
+      log_failure("can't publish", "{e}")
       if tasks.sleep(publish_retry_interval) is :woke { continue }
       return false
     }
@@ -256,9 +256,9 @@ fn log_gap(window: Window) {
   logging.log(:warn, "gap", numbers: [("segment", window.next_segment)])
 }
 
-fn log_publish_failure<E: Shown>(error: E) {
-  // Canceling a task also makes its file calls fail, which isn't worth reporting.
-  if not tasks.is_canceled() { logging.error("can't publish", [("error", "{error}")]) }
+fn log_failure(message: LogLine, error: LogLine) {
+  // Canceling a task also makes its calls fail, which isn't worth reporting.
+  if not tasks.is_canceled() { logging.error(message, [("error", error)]) }
 }
 
 fn describe(status: exec.ExitStatus) -> LogLine {
