@@ -109,6 +109,11 @@ pub fn Window.add(edit self, announcement: Announcement) {
     @segments.last()?.number == number and number >= old @next_segment
   }
 
+  // A part joins the segment that the hint refers to, and leaves it open.
+  claim if succeeds and announcement is :part(_, _, _) {
+    @parts.last()?.segment == @next_segment and @next_segment == old @next_segment
+  }
+
   claim if fails { identical(self, old self) }
 
   match announcement {
@@ -198,10 +203,12 @@ fn Window.close_segment(edit self, length: Seconds, is_gap: Bool) {
 }
 
 // Whether a player that has seen the earlier window can be shown this one: the hint hasn't moved
-// back, and whatever is new has a higher number than all that was there.
+// back, its segment has lost no parts, and whatever is new has a higher number than all that was
+// there.
 pub spec fn Window.follows(self, earlier: Window) -> Bool {
   @next_part >= earlier.next_part
     and @next_segment >= earlier.next_segment
+    and every part in earlier.parts { part.segment < @next_segment or @parts.has(part) }
     and every part in @parts { earlier.parts.has(part) or part.number >= earlier.next_part }
     and every segment in @segments {
       earlier.segments.has(segment) or segment.number >= earlier.next_segment
