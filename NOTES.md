@@ -16,7 +16,7 @@
 ## Other rules
 - A segmenter is also restarted, after a gap, if it exits with any code, or if an announcement is garbled, out of order, over a target or of a segment with no parts. Nothing that it prints from then on is used.
 - A segment can have one part for each millisecond that it may last, which is 4,500 with the default target. One more is refused, like a part that's over a target.
-- Only an accepted announcement puts off a stall. Other output goes to the log, where a line is cut after about 1,000 bytes, and one of over 64 KB is skipped. A last line with no line ending is logged, and isn't an announcement. What a segmenter prints once it has been told to stop isn't logged.
+- Only an accepted announcement puts off a stall. Other output goes to the log, where a line is cut after 1,000 bytes, and one of over 64 KB is skipped. A last line with no line ending is logged, and isn't an announcement. What a segmenter prints once it has been told to stop isn't logged.
 - The packager never waits for its log. Up to 256 KB of each segmenter's output can be waiting to be written, and as much of the packager's own records about each rendition. Further lines are dropped, and a later record says how many. What's still waiting a second after the packager has stopped is lost.
 - A segmenter is stopped by SIGTERM, and by SIGKILL a second later, along with all that it started.
 - A rendition's segmenter is started at most once in each segment target, and there's no limit on restarts. If it can't be started the first time, the packager exits.

@@ -284,6 +284,14 @@ test "a stalled segmenter's last words are logged, even with no line ending" {
   expect logged("segmenter output") == [`,"line":"waiting for the camera...","rendition":"hd"}`]
 }
 
+test "the log cuts a segmenter's line after 1,000 bytes" {
+  line = "x".repeat(1000)
+  script([:stdout("{line}\n{line}y")])
+  _ = run_for(1s)
+  expect logged("segmenter output")
+    == ["", "..."].map(cut => ",\"line\":\"{line}{cut}\",\"rendition\":\"hd\"}")
+}
+
 type Chatter { is_error: Bool, ends_line: Bool }
 type Ending = exit | stall | shutdown
 
@@ -303,8 +311,11 @@ test "all that a segmenter prints is logged once, however it ends" (
   script([])
   _ = run_for(if ending is :stall { 6s } else { 1s })
 
-  expected =
-    (output.lines() + errors.lines()).map(line => ",\"line\":\"{line}\",\"rendition\":\"hd\"}")
+  expected = (output.lines() + errors.lines()).map(line => {
+    cut = if line.size > 1000 { "..." } else { "" }
+    ",\"line\":\"{line.first_bytes(1000)}{cut}\",\"rendition\":\"hd\"}"
+  })
+
   expect logged("segmenter output").sorted() == expected.sorted()
 }
 
