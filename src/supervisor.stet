@@ -1,5 +1,5 @@
 // Keeps one rendition's playlist in step with its segmenter. Each rendition has a task of its own,
-// so that one which is waiting for its segmenter or for the disk doesn't hold up the others.
+// so that one which is waiting for its segmenter or for a sync doesn't hold up the others.
 import cli
 import exec
 import logging
