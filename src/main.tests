@@ -71,13 +71,16 @@ fn listing(name: Str = "hd") -> Text {
   files_in(io.read_text("live/{name}/playlist.m3u8")).join(" ")
 }
 
-// The log's records with that message, without their time, level and message.
-fn logged(message: Str) -> List<Text> {
-  log = LogStream.write.calls
+fn log_text() -> Text {
+  LogStream.write.calls
     .filter(call => call.result is some(:done))
     .map(call => copy call.args.lines)
     .join("")
-  log.lines().filter_map(line => copy line.cut_text("\"msg\":{json.quote(message)}").1)
+}
+
+// The log's records with that message, without their time, level and message.
+fn logged(message: Str) -> List<Text> {
+  log_text().lines().filter_map(line => copy line.cut_text("\"msg\":{json.quote(message)}").1)
 }
 
 test "each rendition gets its own segmenter and playlist, and they run at the same time" {
@@ -292,6 +295,33 @@ test "the log cuts a segmenter's line after 1,000 bytes" {
     == ["", "..."].map(cut => ",\"line\":\"{line}{cut}\",\"rendition\":\"hd\"}")
 }
 
+// What the log has for a line from hd's segmenter, in the form that `logged` returns.
+fn output_record(line: Str) -> Text {
+  cut = if line.size > 1000 { "..." } else { "" }
+  ",\"line\":\"{line.first_bytes(1000)}{cut}\",\"rendition\":\"hd\"}"
+}
+
+// The message of each record in the log, in order.
+fn messages() -> List<Text> {
+  log_text().lines().filter_map(line => copy line.cut_text(`"msg":"`).1?.cut('"').0)
+}
+
+test "an error that follows progress lines is logged" {
+  count = each(20, 1000)
+  progress = List.filled_by(count, frame => "frame={frame}".pad_end(97, '.'))
+  error = "Connection to the camera was lost"
+  Exec.register_once("cut", Script {
+    steps: [:stderr("{progress.join("\r")}\r{error}\n")],
+    code: 1,
+  })
+
+  _ = run_for(1.9s)
+
+  expect logged("segmenter output") == (progress + [error]).map(line => output_record(line))
+  expect messages().filter(message => message != "segmenter output") == ["started", "exited", "gap"]
+  expect messages().last_items(2) == ["exited", "gap"]
+}
+
 type Chatter { is_error: Bool, ends_line: Bool }
 type Ending = exit | stall | shutdown
 
@@ -311,11 +341,7 @@ test "all that a segmenter prints is logged once, however it ends" (
   script([])
   _ = run_for(if ending is :stall { 6s } else { 1s })
 
-  expected = (output.lines() + errors.lines()).map(line => {
-    cut = if line.size > 1000 { "..." } else { "" }
-    ",\"line\":\"{line.first_bytes(1000)}{cut}\",\"rendition\":\"hd\"}"
-  })
-
+  expected = (output.lines() + errors.lines()).map(line => output_record(line))
   expect logged("segmenter output").sorted() == expected.sorted()
 }
 
