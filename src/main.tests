@@ -301,9 +301,13 @@ fn output_record(line: Str) -> Text {
   ",\"line\":\"{line.first_bytes(1000)}{cut}\",\"rendition\":\"hd\"}"
 }
 
-// The message of each record in the log, in order.
+// Each record in the log, from its message on.
+fn records() -> List<Text> {
+  log_text().lines().filter_map(line => copy line.cut_text(`"msg":`).1)
+}
+
 fn messages() -> List<Text> {
-  log_text().lines().filter_map(line => copy line.cut_text(`"msg":"`).1?.cut('"').0)
+  records().filter_map(record => copy record.split('"').get(1))
 }
 
 test "an error that follows progress lines is logged" {
@@ -320,6 +324,67 @@ test "an error that follows progress lines is logged" {
   expect logged("segmenter output") == (progress + [error]).map(line => output_record(line))
   expect messages().filter(message => message != "segmenter output") == ["started", "exited", "gap"]
   expect messages().last_items(2) == ["exited", "gap"]
+}
+
+table LineEnding | text: Str {
+  lf             | "\n"
+  cr             | "\r"
+  cr_lf          | "\r\n"
+}
+
+// These are on either side of the log's cut, and of the skip.
+table LineSize | bytes: Size {
+  empty        | 0
+  short        | 12
+  whole        | 1000
+  cut          | 1001
+  longest      | 65_535
+  too_long     | 65_536
+}
+
+type ErrorLine { size: LineSize, ending: LineEnding }
+type ErrorLines = List<ErrorLine> where it.size <= 12
+
+// The steps that print these pieces on standard error, with a pause after some of them.
+fn print_with_pauses(pieces: [Text]) -> List<ScriptStep> {
+  var steps = List<ScriptStep>()
+  for piece in pieces {
+    steps.push(:stderr(piece))
+    if Sim.below(2) == 1 { steps.push(:sleep(50ms)) }
+  }
+
+  steps
+}
+
+test "each line on standard error gets a record, however it ends and wherever the pauses fall" (
+  lines: ErrorLines,
+) {
+  var pieces = List<Text>(), expected = List<Text>()
+  for number, line in lines {
+    // There's no way to print this line, since its LF would be part of the ending before it.
+    if line is ErrorLine { size: :empty, ending: :lf } and pieces.last() == "\r" { continue }
+
+    text = "part {number} 0.5".pad_end(line.size.bytes).first_bytes(line.size.bytes)
+    middle = Sim.below(text.size + 1)
+    pieces.append([text[..middle], text[middle..]])
+    for character in line.ending.text.chars { pieces.push("{character}") }
+    expected.push(
+      if line.size is :too_long {
+        `"skipped a very long line from the segmenter","rendition":"hd"}`
+      } else {
+        "\"segmenter output\"{output_record(text)}"
+      }
+    )
+  }
+
+  script(print_with_pauses(pieces))
+  run_while(4s, () => {
+    // The segmenter is still running, so no line has waited for more output or for its end.
+    _ = tasks.sleep(3.9s)
+    expect records()[1..] == expected
+  })
+
+  expect records()[1..] == expected and listing() == "part-0.ts"
 }
 
 type Chatter { is_error: Bool, ends_line: Bool }
