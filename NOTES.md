@@ -1,7 +1,7 @@
 # Notes
 
 ## Open questions
-- **Should a lone CR end a line?** It doesn't. So progress lines like ffmpeg's add up to one long line, and an error that follows them is cut off or skipped with it.
+None.
 
 ## Rules that must always hold
 1. A playlist never lists a part or a segment that its segmenter hasn't announced as finished.
@@ -9,12 +9,15 @@
 3. A window never holds more than the configured number of whole segments.
 4. Within a rendition, part and segment numbers strictly increase, even across a restart.
 5. A segmenter that stalls is restarted, and the playlist shows a gap there.
-6. Trouble with one segmenter doesn't hold up the other renditions. This doesn't cover a disk that hangs.
+6. Trouble with one segmenter doesn't hold up the other renditions, however many lines it prints and however it ends them. This doesn't cover a disk that hangs.
+7. What a segmenter prints on standard error is logged as the same lines, wherever the pauses fall in it, so long as the log keeps up.
+8. Nothing on standard error is ever taken for an announcement, or puts off a stall.
 
 ## Other rules
 - A segmenter is also restarted, after a gap, if it exits with any code, or if an announcement is garbled, out of order, over a target or of a segment with no parts. Nothing that it prints from then on is used. A line such as `segment muxer ready` on standard output is a garbled announcement.
 - A segment can have one part for each millisecond that it may last, which is 4,500 with the default target. One more is refused, like a part that's over a target.
-- Only an accepted announcement puts off a stall. Other output goes to the log, where a line is cut after 1,000 bytes, and one of over 64 KB is skipped. A last line with no line ending is logged, and isn't an announcement. What a segmenter prints after a refused announcement, or once it has been told to stop, may be missing from the log.
+- Only an accepted announcement puts off a stall. Other output goes to the log, where a line is cut after 1,000 bytes, and one of over 64 KB, counting its ending, is skipped. A last line with no line ending is logged, and isn't an announcement. What a segmenter prints after a refused announcement, or once it has been told to stop, may be missing from the log.
+- On standard error, a CR LF is one ending even if its two bytes arrive at different times, and it counts as one byte. Each line is logged without waiting for more output, even an empty one.
 - The packager never waits for its log. Up to 256 KB of each segmenter's output can be waiting to be written, and as much of the packager's own records about each rendition. Further lines are dropped, and a later record says how many. What's still waiting a second after the packager has stopped is lost. So are lines whose write fails, as on a full disk, and neither is counted.
 - A segmenter is stopped by SIGTERM, and by SIGKILL a second later, along with all that it started.
 - A rendition's segmenter is started at most once in each segment target, and there's no limit on restarts. If it can't be started the first time, the packager exits.

@@ -326,6 +326,56 @@ test "an error that follows progress lines is logged" {
   expect messages().last_items(2) == ["exited", "gap"]
 }
 
+test "a line is logged at its CR, and an LF that comes later adds no line" {
+  script([:stderr("one\r"), :sleep(1s), :stderr("\ntwo\r\n")])
+  run_while(2s, () => {
+    _ = tasks.sleep(500ms)
+    expect logged("segmenter output") == [output_record("one")]
+  })
+
+  expect logged("segmenter output") == [output_record("one"), output_record("two")]
+}
+
+test "empty lines on standard error are logged, whichever way they end" {
+  Exec.register_once("cut", Script { steps: [:stderr("a\r\rb\n\nc\r\r\nd")] })
+  _ = run_for(1s)
+  expect logged("segmenter output")
+    == ["a", "", "b", "", "c", "", "d"].map(line => output_record(line))
+}
+
+test "the skip of a very long line on standard error stops at its CR" {
+  script([:stderr("{"x".repeat(70_000)}\rafter\n")])
+  _ = run_for(1s)
+  expect logged("skipped a very long line from the segmenter").size == 1
+  expect logged("segmenter output") == [output_record("after")]
+}
+
+test "a progress line that looks like an announcement lists nothing, and puts off no stall" {
+  var steps = List<ScriptStep>()
+  for _ in 0..10 {
+    steps.append([:sleep(250ms), :stderr("part 0 0.5\r"), :sleep(250ms)])
+  }
+
+  script(steps)
+  script([])
+  _ = tasks.all(
+    () => {
+      _ = tasks.sleep(1.9s)
+      expect logged("stalled").is_empty()
+    },
+    () => run_for(2.2s, "-r hd=1 --stall-after 2s"),
+  )
+
+  expect logged("segmenter output") == List.filled(4, output_record("part 0 0.5"))
+  expect logged("stalled").size == 1 and listing() == "gap.ts part-1.ts"
+}
+
+test "a lone CR ends nothing on standard output" {
+  script([:stdout("part 0 0.5\rpart 1 0.5\n")])
+  _ = run_for(1s)
+  expect logged("refused").size == 1 and listing() == "gap.ts part-1.ts"
+}
+
 table LineEnding | text: Str {
   lf             | "\n"
   cr             | "\r"

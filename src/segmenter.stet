@@ -24,7 +24,12 @@ pub data Job { name: Name, folder: Path, first_segment: Number, first_part: Numb
 
 pub data CannotStart { reason: LogLine }
 
-pub type Segmenter { process: Children<Name>, output: LineReader, errors: LineReader }
+pub type Segmenter {
+  process: Children<Name>,
+  output: LineReader,
+  errors: LineReader,
+  errors_end_with_cr: Bool = false,  // whether the last byte read from standard error was a CR
+}
 
 // The whole lines that a segmenter has printed since the last look, and how it ended, if it has.
 pub data Output { lines: List<Text> = [], exit: exec.ExitStatus? = none }
@@ -59,7 +64,10 @@ pub fn Segmenter.read(edit self) -> Output {
     match take event {
       // An unfinished last line is left out, since "part 7 0.5" may be the start of "part 7 0.55".
       :output(_, bytes) => output.lines.append(split_lines(edit @output, bytes, has_ended: false))
-      :error(_, bytes) => log_lines(split_lines(edit @errors, bytes, has_ended: false))
+      :error(_, bytes) => {
+        converted = with_lf_endings(bytes, edit @errors_end_with_cr)
+        log_lines(split_lines(edit @errors, converted, has_ended: false))
+      }
       :exited(_, result) => output.exit = result.status
       :writable(_) => panic("a segmenter is sent no input")
     }
@@ -95,6 +103,23 @@ fn log_lines(lines: [Text]) {
     let_others_run(index)
     log_line(line)
   }
+}
+
+// Turns each CR or CR LF into an LF, since encoders end their progress lines with a CR alone. The
+// line ends at once, so `is_after_cr` is kept for the next read, which may begin with the LF.
+fn with_lf_endings(bytes: [u8], edit is_after_cr: Bool) -> List<u8> {
+  var converted = List<u8>()
+  for byte in bytes {
+    if byte == '\r' {
+      converted.push('\n')
+    } else if not (byte == '\n' and is_after_cr) {
+      converted.push(byte)
+    }
+
+    is_after_cr = byte == '\r'
+  }
+
+  converted
 }
 
 fn split_lines(edit reader: LineReader, take bytes: List<u8>, has_ended: Bool) -> List<Text> {
