@@ -249,24 +249,46 @@ HoldUp is Log {
   forward is_enabled, line
 
   fn record(self, record: system.LogRecord) {
-    if record.message == "segmenter output" { Sim.delay(@time.ms()) }
+    if record.field("line") is some(line) and line.to_text().contains("busy") {
+      Sim.delay(@time.ms())
+    }
+
     Log.record(record)
   }
 }
 
-test "an announcement that's waiting while the packager is held up prevents a stall" {
+// Runs the packager for that long, held up for two seconds by the output line that starts with
+// "busy". Its log goes to `Log.lines`.
+fn run_held_up(time: Duration) {
   sim.set_max_delay(0ms)  // A fake that takes time never answers a read that has none left.
-
-  // The first line fills one read of 64 KB, and the deadline passes while it's being logged.
-  script([:sleep(4s), :stdout("{"busy".pad_end(65_535, '.')}\n"), :stdout("part 0 0.5\n")])
   Env.arguments = "{usual} -r hd=1".words().map(word => copy word)
   options = cli.read<Options>("packager")
   with Log = HoldUp { time: 2s } {
-    tasks.cancel_when(() => serve(options), () => { _ = tasks.sleep(8s) })
+    tasks.cancel_when(() => serve(options), () => { _ = tasks.sleep(time) })
   }
+}
+
+test "an announcement that's waiting while the packager is held up prevents a stall" {
+  // The first line fills one read of 64 KB, and the deadline passes while it's being logged.
+  script([:sleep(4s), :stdout("{"busy".pad_end(65_535, '.')}\n"), :stdout("part 0 0.5\n")])
+  run_held_up(8s)
 
   expect Log.lines.count(line => line.contains("busy")) == 1
   expect starts() == ["0 0"] and listing() == "part-0.ts part-1.ts"
+}
+
+test "an error that's printed just before a save fails is logged" {
+  script([:sleep(1s), :stdout("busy\npart 0 0.5\n"), :sleep(1s), :stderr("No space left\n")])
+  _ = tasks.all(
+    () => {
+      _ = tasks.sleep(500ms)
+      Fs.free_bytes = 0
+    },
+    () => run_held_up(4s),
+  )
+
+  expect Log.lines.any(line => line.contains("can't publish"))
+  expect Log.lines.count(line => line.contains("No space left")) == 1
 }
 
 test "chatter doesn't hide a stall, and nor does ignoring SIGTERM prolong one" {
