@@ -291,6 +291,43 @@ test "an error that's printed just before a save fails is logged" {
   expect Log.lines.count(line => line.contains("No space left")) == 1
 }
 
+type StopCause = exit | stall | refusal | failed_save | shutdown
+
+test "what's on standard error by the time a segmenter is stopped is logged, whatever the cause" {
+  cause = each(StopCause.all)
+  announcement = match cause {
+    :refusal => "part one\n"
+    :failed_save => "part 0 0.5\n"
+    :exit | :stall | :shutdown => ""
+  }
+
+  // The packager is held up from 4s to 6s, and the pause falls anywhere in the segmenter's words.
+  words = "one\r\ntwo\rthree"
+  pause_at = each(0..=words.size)
+  steps: List<ScriptStep> = [
+    :sleep(3s),
+    :stderr(words[..pause_at]),
+    :sleep(1s),
+    :stdout("busy\n{announcement}"),
+    :sleep(500ms),
+    :stderr(words[pause_at..]),
+  ]
+
+  if cause is :exit { Exec.register_once("cut", Script { steps }) } else { script(steps) }
+  script([])
+  _ = tasks.all(
+    () => {
+      _ = tasks.sleep(1s)
+      if cause is :failed_save { Fs.free_bytes = 0 }
+    },
+    () => run_held_up(if cause is :shutdown { 5s } else { 7s }),
+  )
+
+  output = Log.lines.filter_map(line => copy line.cut_text("segmenter output line=").1)
+  expect output.filter(line => not line.contains("busy"))
+    == ["one", "two", "three"].map(word => "\"{word}\" rendition=\"hd\"")
+}
+
 test "chatter doesn't hide a stall, and nor does ignoring SIGTERM prolong one" {
   var steps = List<ScriptStep>()
   for _ in 0..60 {
