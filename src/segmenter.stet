@@ -64,10 +64,7 @@ pub fn Segmenter.read(edit self) -> Output {
     match take event {
       // An unfinished last line is left out, since "part 7 0.5" may be the start of "part 7 0.55".
       :output(_, bytes) => output.lines.append(split_lines(edit @output, bytes, has_ended: false))
-      :error(_, bytes) => {
-        converted = with_lf_endings(bytes, edit @errors_end_with_cr)
-        log_lines(split_lines(edit @errors, converted, has_ended: false))
-      }
+      :error(_, bytes) => @log_errors(bytes, has_ended: false)
       :exited(_, result) => output.exit = result.status
       :writable(_) => panic("a segmenter is sent no input")
     }
@@ -78,11 +75,23 @@ pub fn Segmenter.read(edit self) -> Output {
 
 // Returns once the segmenter and all that it started are gone, even in a canceled task.
 pub fn Segmenter.stop(take self) {
+  // Stopping drops what's still in the pipes, so take a last look at standard error.
+  tasks.limit_waits(0s, () => @process.wait())
+  var last_errors = List<u8>()
+  while @process.next() is some(event) {
+    if event is :error(_, bytes) { last_errors.extend(bytes) }
+  }
+
   @process.stop_all()
 
   // An unfinished last line announces nothing, but it may say what went wrong.
   log_lines(split_lines(edit @output, [], has_ended: true))
-  log_lines(split_lines(edit @errors, [], has_ended: true))
+  @log_errors(last_errors, has_ended: true)
+}
+
+fn Segmenter.log_errors(edit self, bytes: [u8], has_ended: Bool) {
+  converted = with_lf_endings(bytes, edit @errors_end_with_cr)
+  log_lines(split_lines(edit @errors, converted, has_ended))
 }
 
 // Call this before handling each line of a read, which can have thousands. Other renditions need
