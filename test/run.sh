@@ -103,6 +103,21 @@ stop TERM 143
 [ "$(grep -c '^#EXT-X-PART:' live/hd/playlist.m3u8)" -le 10000 ]
 grep -q 'too many parts' log
 
+# A segmenter prints 1,000 progress lines, which is more than a pipe holds, and then an error.
+cat > progress <<'END'
+#!/bin/sh
+awk 'BEGIN { for (i = 0; i < 1000; i++) printf "%097d\r", i; print "camera lost" }' >&2
+exit 1
+END
+chmod +x progress
+rm -r live log
+start --segmenter ./progress -r hd=1
+eventually grep -q '"gap"' log
+stop TERM 143
+sed '/"exited"/q' log | grep '"segmenter output"' > first_run
+[ "$(wc -l < first_run)" = 1001 ]
+tail -1 first_run | grep -q '"line":"camera lost"'
+
 code=0
 "$PROGRAM" --out other --segmenter ./missing -r hd=1 2> err || code=$?
 [ $code = 1 ]

@@ -7,6 +7,7 @@ cp "$(dirname "$0")/../demo/segmenter.sh" demo
 cat > segmenter <<'END'
 #!/bin/sh
 [ "$1" = noisy ] || exec ./demo "$@"
+case $2 in */crs/*) exec tr '\0' '\r' < /dev/zero >&2 ;; esac
 while :; do
   seq -f 'frame=%g' 1000 >&2
   sleep 0.1
@@ -37,11 +38,17 @@ watch() {
   [ $code = 143 ] || fail "$1 log: exit code $code"
 }
 
-mkfifo unread.pipe slow.pipe
+mkfifo unread.pipe crs.pipe slow.pipe
 
 exec 3<> unread.pipe
 watch unread
 exec 3<&-
+
+# Here the flood is of CRs alone, as fast as they can be printed, so every byte is a line.
+exec 3<> crs.pipe
+watch crs
+exec 3<&-
+grep -q '^#EXT-X-GAP' crs/noisy/playlist.m3u8 || fail "the flood put off a stall"
 
 # This reads at most 100 KB a second, until the packager has gone.
 while dd bs=10k count=1 > piece 2> /dev/null && [ -s piece ]; do
