@@ -1,7 +1,8 @@
 # Notes
 
 ## Open questions
-None.
+1. With `--switchable`, does the first of four or more gaps keep its parts? For now it doesn't, since only the newest three whole segments list theirs.
+2. When another window size or target drops the open segment's parts, is the outage still at least as long as they were? For now it is if they had a date, since players have seen that time taken. It isn't when the option is being turned on, which would put that rendition's dates ahead of the others'.
 
 ## Rules that must always hold
 1. A playlist never lists a part or a segment that its segmenter hasn't announced as finished.
@@ -9,9 +10,11 @@ None.
 3. A window never holds more than the configured number of whole segments.
 4. Within a rendition, part and segment numbers strictly increase, even across a restart.
 5. A segmenter that stalls is restarted, and the playlist shows a gap there.
-6. Trouble with one segmenter doesn't hold up the other renditions, however many lines it prints and however it ends them. This doesn't cover a disk that hangs.
+6. Trouble with one segmenter doesn't hold up the other renditions, however many lines it prints and however it ends them. Nor does a playlist that can't be saved. This doesn't cover a disk that hangs.
 7. What a segmenter prints on standard error is logged as the same lines, wherever the pauses fall in it, so long as the log keeps up.
 8. Nothing on standard error is ever taken for an announcement, or puts off a stall.
+9. A report never names a part or a segment before that rendition's playlist on disk has listed it.
+10. While `--switchable` stays on, a segment's date never changes, and no segment begins before the previous one ends, whatever the clock does.
 
 ## Other rules
 - A segmenter is also restarted, after a gap, if it exits with any code, or if an announcement is garbled, out of order, over a target or of a segment with no parts. Nothing that it prints from then on is used. A line such as `segment muxer ready` on standard output is a garbled announcement.
@@ -21,7 +24,7 @@ None.
 - The packager never waits for its log. Up to 256 KB of each segmenter's output can be waiting to be written, and as much of the packager's own records about each rendition. Further lines are dropped, and a later record says how many. What's still waiting a second after the packager has stopped is lost. So are lines whose write fails, as on a full disk, and neither is counted.
 - A segmenter is stopped by SIGTERM, and by SIGKILL a second later, along with all that it started.
 - A rendition's segmenter is started at most once in each segment target, and there's no limit on restarts. If it can't be started the first time, the packager exits.
-- Each restart turns the open segment into one gap, however long the outage was. A gap is as long as the segment target, or as its announced parts if they're longer. It keeps those parts, counts as a whole segment, has the URI gap.ts, which never exists, and is followed by a discontinuity.
+- Without `--switchable`, each restart turns the open segment into one gap, however long the outage was. A gap is as long as the segment target, or as its announced parts if they're longer. It keeps those parts, counts as a whole segment, has the URI gap.ts, which never exists, and is followed by a discontinuity.
 - Each rendition marks its own gaps, so renditions needn't stay in step.
 - After a gap, part numbers skip the hinted one, and any part that's on disk but wasn't announced. A file that's numbered 2^52 or more is taken for a stray, and is only skipped if the hint would land on it.
 - Numbers end at 2^56. A window that has run out of them counts as one that can't be saved.
@@ -31,7 +34,18 @@ None.
 - Expired files go at once, so a player at the very back of the window may miss a segment.
 - Expiry only removes files with names like part-7.ts and segment-2.ts. The folder of a rendition that's no longer listed is left alone.
 - If a playlist can't be saved, that rendition's segmenter is stopped and none of its files are removed. The failure is logged, and the save is tried every second. Once it works, the segmenter is restarted after a gap. The packager doesn't exit, however long that takes, since the sound renditions must stay on the air.
-- Stopping the packager doesn't end the playlists. Its next run in that folder carries on after a gap, from each rendition's window.json, and won't start if that's damaged. With another window size or target, only the numbering carries on. For a new stream, use an empty folder.
+- Stopping the packager doesn't end the playlists. Its next run in that folder carries on after a gap, from each rendition's window.json, and won't start if that's damaged. With another window size or target, only the numbering and any dates carry on. Turning `--switchable` on or off is such a change, and turning it off forgets the dates. For a new stream, use an empty folder.
 - Only one packager can use a folder at a time. If `--out` is removed, moved or replaced while the packager runs, its playlists count as ones that can't be saved, since another packager may be using the new folder.
 - The packager won't start if links make two renditions share a folder, or if a rendition's folder or window.json is a link that leads out of `--out`.
 - A rendition's name has ASCII letters, digits, - and _, and starts with a letter or a digit. Two names can't differ only in case. A target is at most 24 hours.
+
+With `--switchable`:
+- Each listed segment, gaps included, has a date ahead of its parts. The open segment gets one with its first part.
+- Each segmenter's first segment begins at the clock time when its first part is read, less that part's length, or at the end of the previous segment if that's later. Each later one begins exactly where the one before ends.
+- The clock is read in whole milliseconds. Lengths add up exactly, and only the printed date is rounded, down to a millisecond.
+- Dates run from the year 0 to 9999, which is all that a playlist can print. A window with any other counts as one that can't be saved.
+- An outage begins where the open segment does, or at the end of the previous segment if the open one has no part, or at this run's start if nothing has a date yet. It ends once the segmenter is gone, or as the next run starts. It lasts at least 1 ms, and at least as long as the open segment's parts. The wait for a restart or for a failed save comes after it, so the next date may be later than its end.
+- An outage is listed as gaps in a row. While what's left is at least the segment target plus half a second, the next gap is as long as it would be without the option. The last takes the rest. Each is a gap like any other, and the first keeps the announced parts. Part numbers skip once for the whole outage.
+- An outage's gaps are published together, before the restart. The log has one `gap` record, with the first one's `segment`, and their count as `gaps`. Gaps that wouldn't fit in the window are only counted, so they take no time.
+- After its hint, a playlist reports on each other rendition of this run, in the command line's order. `LAST-MSN` is its newest listed segment, which may be a gap, or the open one if that has a part. `LAST-PART` is the position of that segment's last part, from 0, and is left out if it has none.
+- A report describes the other's latest successful save, as of when the save of this playlist.m3u8 begins. No playlist is saved merely because another changed. There's no report on a rendition that lists nothing, or that hasn't been saved yet in this run.
