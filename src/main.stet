@@ -8,6 +8,7 @@ import logging
 import sockets
 import tasks
 import unix { Stderr }
+import ./dates { Date }
 import ./folder
 import ./log_writer { Pending }
 import ./media { Seconds }
@@ -33,13 +34,14 @@ claim never uses segmenter.Segmenter.start except [Supervisor.run]
 
 // Gathers the parts from one segmenter per rendition into low-latency HLS playlists.
 data Options {
-  out: cli.File,                       // where the playlists and media files go
-  segmenter: cli.Setting,              // run as PROGRAM NAME FOLDER FIRST_SEGMENT FIRST_PART
-  renditions: Renditions,              // a rendition and its peak bits per second
-  window: Capacity = 6,                // how many whole segments a playlist lists
-  part_target: PartTarget = 1s,        // the length of the longest part
+  out: cli.File,  // where the playlists and media files go
+  segmenter: cli.Setting,  // run as PROGRAM NAME FOLDER FIRST_SEGMENT FIRST_PART
+  renditions: Renditions,  // a rendition and its peak bits per second
+  window: Capacity = 6,  // how many whole segments a playlist lists
+  part_target: PartTarget = 1s,  // the length of the longest part
   segment_target: SegmentTarget = 4s,  // the length of the longest segment
-  stall_after: Duration = 5s,          // restart a segmenter that announces nothing for this long
+  stall_after: Duration = 5s,  // restart a segmenter that announces nothing for this long
+  switchable: Bool,  // let players switch between renditions, even after an outage
 }
   where part_target <= segment_target, "--part-target is longer than --segment-target",
     part_target < stall_after, "--stall-after has to be longer than --part-target"
@@ -65,11 +67,12 @@ fn has_distinct_names(renditions: [(Name, BitsPerSecond)]) -> Bool {
   names.size == renditions.size and names.size > 0
 }
 
-fn Options.settings(self) -> Settings {
+fn Options.settings(self, started: Date) -> Settings {
   limits = Limits {
     capacity: @window,
     part_target: Seconds.units(@part_target.micros()),
     segment_target: Seconds.units(@segment_target.micros()),
+    is_switchable: @switchable,
   }
 
   // Each restart adds a gap of the target length. At this pace, a segmenter that keeps failing
@@ -79,18 +82,20 @@ fn Options.settings(self) -> Settings {
     limits,
     stall_after: @stall_after,
     restart_interval: @segment_target,
+    started,
   }
 }
 
 // Runs until the task is canceled.
 fn serve(options: Options) {
-  claim before Supervisor.open(_, _, settings) { settings.limits.capacity == options.window }
+  claim before Supervisor.open(_, _, given) { given.limits.capacity == options.window }
 
+  settings = options.settings(dates.now())
   (out, _lock) = Root.lock(options.out.path())
   renditions = options.renditions.map(((name, bandwidth)) => Rendition { name, bandwidth })
   out.make_folders(renditions.map(each => copy each.name))
 
-  var supervisors = renditions.map(each => Supervisor.open(out, each.name, options.settings()))
+  var supervisors = renditions.map(each => Supervisor.open(out, each.name, settings))
   folder.save_index(out.path, renditions)
   tasks.each(edit supervisors, (_, edit each) => each.run())
 }

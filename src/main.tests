@@ -1,5 +1,5 @@
 // These tests run the real main with a fake disk, scripted segmenters and simulated time.
-import clock { FakeRandom }
+import clock { FakeClock, FakeRandom }
 import exec { FakeExec, FakeStreams, Script, ScriptStep, Scripts }
 import file_details
 import json
@@ -8,6 +8,7 @@ import sim
 import sockets { FakeSignals }
 import system { Disks, FakeDisk, FakeEnv, FakeLog }
 import ./log_writer { LogStream }
+import ./samples { noon }
 
 const usual = "--out live --segmenter cut --window 2 --part-target 500ms --segment-target 2s"
 
@@ -794,4 +795,84 @@ test "two renditions can't share a folder through a link" {
 test "a wrong command line starts nothing" {
   options = each("", "-r hd", "-r hd=0", "-r ../hd=1", "-r hd=1 -r HD=2", "--rendition=-hd=1")
   expect run_for(1s, options) == 2 and Exec.calls.is_empty()
+}
+
+// The rest are about --switchable. Their clock starts at noon, and the packager's work takes no
+// time.
+fn clock_at_noon() -> FakeClock { FakeClock { ms: noon.units / 1000 } }
+
+// Runs the packager for that long, with the default window, targets and stall limit.
+fn run_with_defaults(time: Duration, options: Str = "--switchable -r hd=1") {
+  sim.set_max_delay(0ms)
+  Env.arguments = "--out live --segmenter cut {options}".words().map(word => copy word)
+  expect tasks.cancel_when(() => main(), () => { _ = tasks.sleep(time) }) == 0
+}
+
+fn playlist_of(name: Str = "hd") -> Text { io.read_text("live/{name}/playlist.m3u8") }
+
+// The rest of each line of the playlist that begins with the tag.
+fn tagged(tag: Str, name: Str = "hd") -> List<Text> {
+  playlist_of(name).lines().filter_map(line => copy line.strip_prefix(tag))
+}
+
+fn times_of_day() -> List<Text> { tagged("#EXT-X-PROGRAM-DATE-TIME:2027-01-07T") }
+
+// Announces parts of a second at 2, 3, 4 and 5 s, their segment, and half a second more at 5.9 s.
+fn one_segment_and_a_part() -> List<ScriptStep> {
+  var steps: List<ScriptStep> = [:sleep(1s)]
+  for part in 0..4 { steps.append([:sleep(1s), :stdout("part {part} 1\n")]) }
+  steps + [:stdout("segment 0\n"), :sleep(900ms), :stdout("part 4 0.5\n")]
+}
+
+test "each segment's date stands ahead of its parts" with Clock = clock_at_noon() {
+  script(one_segment_and_a_part())
+  _ = tasks.all(
+    () => {
+      _ = tasks.sleep(1s)
+      expect times_of_day().is_empty()
+      _ = tasks.sleep(4.5s)
+      expect times_of_day() == ["12:00:01.000Z"]
+    },
+    () => run_with_defaults(6s),
+  )
+
+  expect playlist_of().cut_text("DISCONTINUITY-SEQUENCE:0\n").1 == """
+    #EXT-X-PROGRAM-DATE-TIME:2027-01-07T12:00:01.000Z
+    #EXT-X-PART:DURATION=1,URI="part-0.ts"
+    #EXT-X-PART:DURATION=1,URI="part-1.ts"
+    #EXT-X-PART:DURATION=1,URI="part-2.ts"
+    #EXT-X-PART:DURATION=1,URI="part-3.ts"
+    #EXTINF:4,
+    segment-0.ts
+    #EXT-X-PROGRAM-DATE-TIME:2027-01-07T12:00:05.000Z
+    #EXT-X-PART:DURATION=0.5,URI="part-4.ts"
+    #EXT-X-PRELOAD-HINT:TYPE=PART,URI="part-5.ts"
+
+    """
+}
+
+// A real clock has fractions of a millisecond.
+data StoppedClock { at: Moment }
+
+StoppedClock is Clock {
+  forward monotonic, monotonic_micros
+
+  fn now(self) -> Moment { @at }
+}
+
+test "the clock is read in whole milliseconds, and only a printed date is rounded"
+    with Clock = StoppedClock { at: Moment.from_seconds(1_799_323_201) + 900us } {
+  script([
+    :stdout("part 0 0.0005\nsegment 0\npart 1 0.0006\nsegment 1\n"),
+    :stdout("part 2 0.0006\nsegment 2\npart 3 1\n"),
+  ])
+  run_with_defaults(1s)
+  expect times_of_day() == ["12:00:00.999Z", "12:00:01.000Z", "12:00:01.000Z", "12:00:01.001Z"]
+}
+
+test "without --switchable, window.json has nothing about dates" {
+  script([:stdout("part 0 1\nsegment 0\n")])
+  run_with_defaults(1s, "-r hd=1")
+  expect io.read_text("live/hd/window.json")
+    == `{"limits":{"capacity":6,"part_target":1.000000,"segment_target":4.000000},"segments":[{"number":0,"length":1.000000,"is_gap":false}],"parts":[{"number":0,"segment":0,"length":1.000000,"is_independent":false}],"next_part":1,"next_segment":1,"expired_gaps":0}`
 }

@@ -1,6 +1,7 @@
 // The text of the low-latency HLS playlists.
 part proofs/playlist
 
+import ./dates { Date }
 import ./media { MediaFile, Number, Seconds }
 import ./window { Part, Segment, Window }
 
@@ -69,7 +70,7 @@ fn join_lines(lines: [Text]) -> Text {
   text
 }
 
-// A segment's parts come before it, and the open segment's come last.
+// A segment's date and parts come before it, and the open segment's come last.
 fn lines_of(window: Window) -> List<Text> {
   claim every line in result { not line.bytes.has('\n') }
   claim any line in result { line.bytes == sequence_line(window) }
@@ -85,6 +86,7 @@ fn lines_of(window: Window) -> List<Text> {
     invariant shows(lines, window.parts[..parts_done], window.segments[..at])
     invariant any line in lines { line.bytes == sequence_line(window) }
 
+    lines.append(date_lines(segment.date))
     while parts_done < window.parts.size and window.parts[parts_done].segment <= segment.number {
       invariant 0 <= parts_done <= window.parts.size
       invariant shows(lines, window.parts[..parts_done], window.segments[..at])
@@ -97,6 +99,7 @@ fn lines_of(window: Window) -> List<Text> {
     lines.append(segment_lines(segment))
   }
 
+  if parts_done < window.parts.size { lines.append(date_lines(window.next_date)) }
   for at in parts_done..window.parts.size {
     invariant shows(lines, window.parts[..at], window.segments)
     invariant any line in lines { line.bytes == sequence_line(window) }
@@ -122,6 +125,12 @@ fn header(window: Window) -> List<Text> {
     "#EXT-X-MEDIA-SEQUENCE:{window.first_segment()}",
     "#EXT-X-DISCONTINUITY-SEQUENCE:{window.expired_gaps}",
   ]
+}
+
+fn date_lines(date: Date?) -> List<Text> {
+  claim shows(result, [], [])
+
+  if date is some(known) { ["#EXT-X-PROGRAM-DATE-TIME:{dates.text(known)}"] } else { [] }
 }
 
 fn segment_lines(segment: Segment) -> List<Text> {

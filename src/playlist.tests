@@ -1,4 +1,4 @@
-import ./samples { add_segments, tell, window_after }
+import ./samples { add_gap, add_segments, tell, window_after }
 
 test "a new playlist has only a hint at the first part" {
   expect of_window(window_after([])) == """
@@ -37,7 +37,7 @@ test "the media sequence is the oldest segment's number" {
 
 test "a gap keeps its announced parts, and is followed by a discontinuity" {
   var window = window_after(["part 0 0.5"])
-  window.mark_gap()
+  add_gap(edit window)
   expect of_window(window).ends_with("""
     #EXT-X-PART:DURATION=0.5,URI="part-0.ts"
     #EXTINF:2,
@@ -51,7 +51,7 @@ test "a gap keeps its announced parts, and is followed by a discontinuity" {
 
 test "a discontinuity is counted once it has left the window" {
   var window = window_after([])
-  window.mark_gap()
+  add_gap(edit window)
   add_segments(edit window, 1)
   expect of_window(window).contains("#EXT-X-DISCONTINUITY-SEQUENCE:0\n")
   add_segments(edit window, 1)
@@ -71,7 +71,7 @@ test "each part is listed just before its own segment" (
     match step {
       :part => tell(edit window, "part {window.next_part} 0.000001")
       :segment => add_segments(edit window, 1)
-      :gap => window.mark_gap()
+      :gap => add_gap(edit window)
     }
 
     // A player counts segments by their URIs.

@@ -1,6 +1,10 @@
 // Builds windows for the other tests.
+import ./dates { Date }
 import ./media
 import ./window { Capacity, Limits, Window }
+
+// 2027-01-07T12:00:00.000Z
+pub const noon: Date = 1_799_323_200
 
 // A window of half-second parts and two-second segments, which has been told these lines.
 pub fn window_after(lines: [Str], capacity: Capacity = 2) -> Window {
@@ -9,8 +13,8 @@ pub fn window_after(lines: [Str], capacity: Capacity = 2) -> Window {
   window
 }
 
-pub fn tell(edit window: Window, line: Str) {
-  window.add(media.parse_announcement(line) else panic("that's an announcement"))
+pub fn tell(edit window: Window, line: Str, read_at: Date = noon) {
+  window.add(media.parse_announcement(line) else panic("that's an announcement"), read_at)
 }
 
 // Announces this many segments of two parts each.
@@ -20,3 +24,6 @@ pub fn add_segments(edit window: Window, count: Int) {
     tell(edit window, "segment {window.next_segment}")
   }
 }
+
+// Marks an outage that ends at noon.
+pub fn add_gap(edit window: Window) { window.mark_gap(noon) }

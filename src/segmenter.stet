@@ -6,6 +6,7 @@ import logging
 import streams { LineReader }
 import system
 import tasks
+import ./dates { Date }
 import ./media { Number }
 import ./playlist { Name }
 
@@ -32,7 +33,7 @@ pub type Segmenter {
 }
 
 // The whole lines that a segmenter has printed since the last look, and how it ended, if it has.
-pub data Output { lines: List<Text> = [], exit: exec.ExitStatus? = none }
+pub data Output { read_at: Date, lines: List<Text> = [], exit: exec.ExitStatus? = none }
 
 pub fn Segmenter.start(program: cli.Setting, job: Job) -> Segmenter {
   // A segmenter is often a script, and an encoder that outlived it would go on writing files.
@@ -59,7 +60,7 @@ pub fn Segmenter.start(program: cli.Setting, job: Job) -> Segmenter {
 // Waits until the segmenter prints something or ends. Its standard error goes to the log.
 pub fn Segmenter.read(edit self) -> Output {
   @process.wait()
-  var output = Output {}
+  var output = Output { read_at: dates.now() }
   while @process.next() is some(event) {
     match take event {
       // An unfinished last line is left out, since "part 7 0.5" may be the start of "part 7 0.55".

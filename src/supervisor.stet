@@ -4,6 +4,7 @@ import cli
 import exec
 import logging
 import tasks
+import ./dates { Date }
 import ./folder { Folder }
 import ./media { Announcement }
 import ./playlist { Name }
@@ -16,6 +17,7 @@ pub data Settings {
   limits: Limits,
   stall_after: Duration,       // the longest that a segmenter may go without an announcement
   restart_interval: Duration,  // the shortest time from one start to the next
+  started: Date,               // when the packager started
 }
 
 const publish_retry_interval = 1s
@@ -56,7 +58,7 @@ pub fn Supervisor.open(root: Root, name: Name, settings: Settings) -> Supervisor
   if folder.load_window() is some(saved) {
     window = saved
     with Log = log_fields(name) { log_gap(window) }
-    window.resume(settings.limits)
+    window.resume(settings.limits, settings.started)
   }
 
   var supervisor = Supervisor { name, settings, folder, window }
@@ -157,7 +159,7 @@ fn Supervisor.follow(edit self, edit process: Segmenter) {
     output = tasks.limit_waits(time_left, () => process.read())
     if tasks.is_canceled() { return }
 
-    has_announced = @take_lines(output.lines) catch Refused(e) {
+    has_announced = @take_lines(output.lines, output.read_at) catch Refused(e) {
       return logging.warn("refused", [("line", "{e.line}"), ("reason", e.reason)])
     }
 
@@ -186,7 +188,7 @@ fn Supervisor.follow(edit self, edit process: Segmenter) {
 data Refused { line: Text, reason: LogLine }
 
 // Returns true if any of the lines added something to the window.
-fn Supervisor.take_lines(edit self, lines: [Text]) -> Bool {
+fn Supervisor.take_lines(edit self, lines: [Text], read_at: Date) -> Bool {
   claim every part in @window.parts {
     (old @window).parts.has(part)
       or announces(lines, :part(part.number, part.length, part.is_independent))
@@ -204,7 +206,10 @@ fn Supervisor.take_lines(edit self, lines: [Text]) -> Bool {
     }
 
     if parsed is some(announcement) {
-      @window.add(announcement) catch refusal { fail Refused { line, reason: refusal.message } }
+      @window.add(announcement, read_at) catch refusal {
+        fail Refused { line, reason: refusal.message }
+      }
+
       has_announced = true
     } else {
       segmenter.log_line(line)
@@ -223,7 +228,7 @@ fn Supervisor.publish_gap(edit self) -> Bool {
   claim adds_only_what_was_read(@window, old @window) and follows_all_published(@window)
 
   log_gap(@window)
-  @window.mark_gap()
+  @window.mark_gap(@settings.started)
   loop {
     invariant @continues(old self)
     invariant adds_only_what_was_read(@window, old @window) and follows_all_published(@window)

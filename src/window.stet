@@ -1,15 +1,20 @@
 // One rendition's sliding window: which parts and segments its playlist lists, and which part it
 // hints at.
 import json { Json }
+import ./dates { Date }
 import ./media { Announcement, MediaFile, Number, Seconds }
 
 pub type Capacity = Int where it >= 1
 
 pub data Limits {
-  capacity: Capacity,       // in whole segments, counting gaps
-  part_target: Seconds,     // the longest part
-  segment_target: Seconds,  // the longest segment, once that's rounded to whole seconds
+  capacity: Capacity,           // in whole segments, counting gaps
+  part_target: Seconds,         // the longest part
+  segment_target: Seconds,      // the longest segment, once that's rounded to whole seconds
+  is_switchable: Bool = false,  // whether segments have dates
 }
+
+// Without --switchable, window.json has no trace of it.
+pub Limits is Json { omits_defaults = true }
 
 // A segment has to be shorter than this, to round to at most the target.
 fn Limits.too_long(self) -> Seconds { @segment_target + 0.5 }
@@ -21,7 +26,7 @@ fn Limits.max_parts(self) -> Int { @too_long().units / 1000 }
 pub data Part { number: Number, segment: Number, length: Seconds, is_independent: Bool }
 
 // A gap is a segment that its segmenter never finished. It has no file, but may have some parts.
-pub data Segment { number: Number, length: Seconds, is_gap: Bool = false }
+pub data Segment { number: Number, length: Seconds, is_gap: Bool = false, date: Date? = none }
 
 // Players only fetch parts near the live edge, so only this many whole segments keep theirs.
 const segments_with_parts = 3
@@ -34,6 +39,8 @@ pub type Window {
   pub readonly next_part: Number = 0,
   pub readonly next_segment: Number = 0,
   pub readonly expired_gaps: Number = 0,
+  // Where the open segment begins. Until it has a part, this is where the previous one ends.
+  pub readonly next_date: Date? = none,
 }
   // A window never holds more than the configured number of whole segments.
   claim @segments.size <= @limits.capacity
@@ -63,10 +70,17 @@ pub type Window {
 
 pub Window is Json { is_saved = true }
 
-// Whether a saved window's numbers can be counted on from, and its parts' lengths added up.
+// Whether a saved window's numbers can be counted on from, its parts' lengths added up, and its
+// dates printed.
 pub fn Window.is_in_range(self) -> Bool {
   [@next_part, @next_segment, @expired_gaps].all(number => Size.of(number) is not none)
     and @parts.all(part => 0 < part.length <= @limits.part_target)
+    and @segments.all(segment => is_printable(segment.date))
+    and is_printable(@next_date)
+}
+
+fn is_printable(date: Date?) -> Bool {
+  if date is some(known) { dates.is_printable(known) } else { true }
 }
 
 // Why an announcement can't go in the playlist.
@@ -89,8 +103,13 @@ pub fn Window.parts_of(self, segment: Number) -> List<Part> {
 
 fn Window.open_length(self) -> Seconds { @parts_of(@next_segment).sum(part => part.length) }
 
+// Whether the current segmenter has had nothing listed. Each but a stream's first follows a gap.
+fn Window.awaits_first_part(self) -> Bool {
+  (@segments.last()?.is_gap else true) and not @parts.any(part => part.segment == @next_segment)
+}
+
 // Lists what a segmenter has announced, or fails with a Refusal and changes nothing.
-pub fn Window.add(edit self, announcement: Announcement) {
+pub fn Window.add(edit self, announcement: Announcement, read_at: Date) {
   // Nothing is listed but what was listed before, and what has just been announced.
   claim every part in @parts {
     (old @parts).has(part) or announcement == :part(part.number, part.length, part.is_independent)
@@ -122,6 +141,11 @@ pub fn Window.add(edit self, announcement: Announcement) {
       if not (0 < length <= @limits.part_target) { fail Refusal.bad_part_length }
       if @open_length() + length >= @limits.too_long() { fail Refusal.long_segment }
       if @parts_of(@next_segment).size >= @limits.max_parts() { fail Refusal.too_many_parts }
+      if @limits.is_switchable and @awaits_first_part() {
+        began = read_at - length
+        @next_date = max(began, @next_date else began)
+      }
+
       @parts.push(Part { number, segment: @next_segment, length, is_independent })
       @next_part += 1
     }
@@ -135,20 +159,21 @@ pub fn Window.add(edit self, announcement: Announcement) {
 }
 
 // Gives up on the open segment and the hinted part, because their segmenter is gone. Players have
-// seen both numbers, so the next segmenter gets new ones.
-pub fn Window.mark_gap(edit self) {
+// seen both numbers, so the next segmenter gets new ones. `started` is the packager's start.
+pub fn Window.mark_gap(edit self, started: Date) {
   claim @segments.last() is some(gap) and gap.is_gap and gap.number == old @next_segment
   claim @next_segment > old @next_segment and @next_part > old @next_part
   claim every part in @parts { (old @parts).has(part) }
   claim every segment in @segments { segment.is_gap or (old @segments).has(segment) }
 
+  if @limits.is_switchable { @next_date = @next_date else started }
   @close_segment(max(@open_length(), @limits.segment_target), is_gap: true)
   @next_part += 1
 }
 
 // Carries on from where an earlier run of the packager stopped. What it listed may not fit other
-// limits, so then only the numbering is kept.
-pub fn Window.resume(edit self, limits: Limits) {
+// limits, so then only the numbering is kept, and the dates if they're still wanted.
+pub fn Window.resume(edit self, limits: Limits, started: Date) {
   claim @limits == limits and @next_segment > old @next_segment and @next_part > old @next_part
   claim every part in @parts { (old @parts).has(part) }
   claim every segment in @segments { segment.is_gap or (old @segments).has(segment) }
@@ -158,9 +183,10 @@ pub fn Window.resume(edit self, limits: Limits) {
     @segments.clear()
     @parts.clear()
     @limits = limits
+    if not limits.is_switchable { @next_date = none }
   }
 
-  @mark_gap()
+  @mark_gap(started)
 }
 
 // No stream counts this far, so a file with such a number is a stray. Jumping past it could use up
@@ -195,8 +221,9 @@ fn Window.close_segment(edit self, length: Seconds, is_gap: Bool) {
     if oldest.is_gap { @expired_gaps += 1 }
   }
 
-  @segments.push(Segment { number: @next_segment, length, is_gap })
+  @segments.push(Segment { number: @next_segment, length, is_gap, date: @next_date })
   @next_segment += 1
+  @next_date = @next_date.map(date => date + length)
 
   first_with_parts = @next_segment - min(@segments.size, segments_with_parts)
   @parts.retain(part => part.segment >= first_with_parts)

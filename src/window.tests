@@ -1,4 +1,4 @@
-import ./samples { add_segments, tell, window_after }
+import ./samples { add_gap, add_segments, noon, tell, window_after }
 
 test "a segment is as long as its parts" {
   window = window_after(["part 0 0.5", "part 1 0.25", "segment 0", "part 2 0.5"])
@@ -55,7 +55,7 @@ test "a segment needs a part" {
 
 test "after a gap, the numbers that were hinted at are refused" {
   var window = window_after(["part 0 0.5"])
-  window.mark_gap()
+  add_gap(edit window)
   expect tell(edit window, "part 1 0.5") fails Refusal.wrong_number
   tell(edit window, "part 2 0.5")
   expect tell(edit window, "segment 0") fails Refusal.wrong_number
@@ -66,9 +66,9 @@ test "after a gap, the numbers that were hinted at are refused" {
 
 test "resuming with other limits keeps only the numbering" {
   var window = window_after([], capacity: 3)
-  window.mark_gap()
+  add_gap(edit window)
   add_segments(edit window, 2)
-  window.resume(Limits { capacity: 2, part_target: 0.25, segment_target: 1 })
+  window.resume(Limits { capacity: 2, part_target: 0.25, segment_target: 1 }, noon)
   expect window.segments == [Segment { number: 3, length: 1, is_gap: true }]
   expect window.parts == [] and window.next_part == 6 and window.expired_gaps == 1
 }
@@ -98,7 +98,7 @@ test "the window is the end of the whole stream" (capacity: SmallCapacity, steps
         stream.push(ModelSegment {})
       }
       :gap => {
-        window.mark_gap()
+        add_gap(edit window)
         stream[open].is_gap = true
         stream.push(ModelSegment {})
         hint += 1
@@ -113,4 +113,32 @@ test "the window is the end of the whole stream" (capacity: SmallCapacity, steps
     expect window.parts.map(each => each.number)
       == stream[first..].last_items(4).flat_map(each => copy each.parts)
   }
+}
+
+// These are the command line's defaults.
+const switchable = Limits { capacity: 6, part_target: 1, segment_target: 4, is_switchable: true }
+
+test "later segments follow on exactly, whenever their parts are read" {
+  var window = Window.new(switchable)
+  tell(edit window, "part 0 0.333333", noon)
+  for line in ["segment 0", "part 1 0.000001", "part 2 1", "segment 1", "part 3 1"] {
+    tell(edit window, line, each(noon - 100, noon + 100))
+  }
+
+  expect window.segments.map(segment => segment.date) == [noon - 0.333333, noon]
+  expect window.next_date == noon + 1.000001
+}
+
+test "a first part that's refused dates nothing" {
+  var window = Window.new(switchable)
+  expect tell(edit window, "part 0 2") fails Refusal.bad_part_length
+  expect window.next_date is none
+}
+
+test "a date that a playlist can't print is out of range" {
+  var window = Window.new(switchable)
+  tell(edit window, "part 0 1", 253_402_300_800)
+  expect window.is_in_range()
+  tell(edit window, "segment 0")
+  expect not window.is_in_range()
 }
