@@ -75,7 +75,7 @@ fn Options.settings(self, started: Date) -> Settings {
     is_switchable: @switchable,
   }
 
-  // Each restart adds a gap of the target length. At this pace, a segmenter that keeps failing
+  // Each restart adds at least one gap. At this pace, a segmenter that keeps failing
   // moves the window no faster than one that works.
   Settings {
     program: @segmenter,

@@ -876,3 +876,57 @@ test "without --switchable, window.json has nothing about dates" {
   expect io.read_text("live/hd/window.json")
     == `{"limits":{"capacity":6,"part_target":1.000000,"segment_target":4.000000},"segments":[{"number":0,"length":1.000000,"is_gap":false}],"parts":[{"number":0,"segment":0,"length":1.000000,"is_independent":false}],"next_part":1,"next_segment":1,"expired_gaps":0}`
 }
+
+test "a stall is listed as gaps that last as long as it did" with Clock = clock_at_noon() {
+  script(one_segment_and_a_part())
+  script([:sleep(2.1s), :stdout("part 6 1\n")])
+  run_with_defaults(13.5s)
+
+  expect logged("gap") == [`,"segment":1,"gaps":2,"rendition":"hd"}`] and starts() == ["0 0", "3 6"]
+  expect playlist_of().cut_text("segment-0.ts\n").1 == """
+    #EXT-X-PROGRAM-DATE-TIME:2027-01-07T12:00:05.000Z
+    #EXT-X-PART:DURATION=0.5,URI="part-4.ts"
+    #EXTINF:4,
+    #EXT-X-GAP
+    gap.ts
+    #EXT-X-DISCONTINUITY
+    #EXT-X-PROGRAM-DATE-TIME:2027-01-07T12:00:09.000Z
+    #EXTINF:1.9,
+    #EXT-X-GAP
+    gap.ts
+    #EXT-X-DISCONTINUITY
+    #EXT-X-PROGRAM-DATE-TIME:2027-01-07T12:00:12.000Z
+    #EXT-X-PART:DURATION=1,URI="part-6.ts"
+    #EXT-X-PRELOAD-HINT:TYPE=PART,URI="part-7.ts"
+
+    """
+
+  // No playlist had just one of the gaps.
+  expect before Disk.write_at(_, _, written) { written.utf8_lossy().count("#EXT-X-GAP") != 1 }
+}
+
+test "a segmenter that ran ahead of the clock is followed by the shortest gap"
+    with Clock = clock_at_noon() {
+  var lines = ""
+  for part in 0..8 {
+    lines.add("part {part} 1\n")
+    if part % 4 == 3 { lines.add("segment {part / 4}\n") }
+  }
+
+  Exec.register_once("cut", Script { steps: [:sleep(1s), :stdout(lines)] })
+  script([:sleep(1s), :stdout("part 9 1\n")])
+  run_with_defaults(5.5s)
+
+  expect starts() == ["0 0", "3 9"] and tagged("#EXTINF:") == ["4,", "4,", "0.001,"]
+  expect times_of_day() == ["12:00:00.000Z", "12:00:04.000Z", "12:00:08.000Z", "12:00:08.001Z"]
+  expect logged("gap") == [`,"segment":2,"gaps":1,"rendition":"hd"}`]
+}
+
+test "with no date yet, an outage runs from the packager's start until the segmenter is gone"
+    with Clock = clock_at_noon() {
+  // It's told to stop at 5 s and killed at 6 s, and `stop` returns a millisecond after a kill.
+  Exec.register("cut", Script { steps: [:sleep(24h)], ignores_signals: true })
+  run_with_defaults(6.5s)
+  expect times_of_day() == ["12:00:00.000Z", "12:00:04.000Z"]
+    and tagged("#EXTINF:") == ["4,", "2.001,"]
+}

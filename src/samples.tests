@@ -26,4 +26,4 @@ pub fn add_segments(edit window: Window, count: Int) {
 }
 
 // Marks an outage that ends at noon.
-pub fn add_gap(edit window: Window) { window.mark_gap(noon) }
+pub fn add_gap(edit window: Window) { window.mark_gap(noon, noon) }

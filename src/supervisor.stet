@@ -57,8 +57,9 @@ pub fn Supervisor.open(root: Root, name: Name, settings: Settings) -> Supervisor
   var window = Window.new(settings.limits)
   if folder.load_window() is some(saved) {
     window = saved
-    with Log = log_fields(name) { log_gap(window) }
+    first_gap = window.next_segment
     window.resume(settings.limits, settings.started)
+    with Log = log_fields(name) { log_gap(first_gap, window) }
   }
 
   var supervisor = Supervisor { name, settings, folder, window }
@@ -227,8 +228,9 @@ fn Supervisor.publish_gap(edit self) -> Bool {
 
   claim adds_only_what_was_read(@window, old @window) and follows_all_published(@window)
 
-  log_gap(@window)
-  @window.mark_gap(@settings.started)
+  first_gap = @window.next_segment
+  @window.mark_gap(@settings.started, dates.now())
+  log_gap(first_gap, @window)
   loop {
     invariant @continues(old self)
     invariant adds_only_what_was_read(@window, old @window) and follows_all_published(@window)
@@ -256,9 +258,11 @@ fn log_fields(name: Name) -> logging.ExtraFields {
   logging.ExtraFields { fields: [("rendition", "{name}")] }
 }
 
-// Logs that the window's open segment is about to become a gap.
-fn log_gap(window: Window) {
-  logging.log(:warn, "gap", numbers: [("segment", window.next_segment)])
+// Logs that the window's segments from this one on have just become gaps.
+fn log_gap(first: Int, window: Window) {
+  var numbers: List<(LogLine, Int)> = [("segment", first)]
+  if window.limits.is_switchable { numbers.push(("gaps", window.next_segment - first)) }
+  logging.log(:warn, "gap", numbers: numbers)
 }
 
 fn log_failure(message: LogLine, error: LogLine) {

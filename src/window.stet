@@ -153,22 +153,52 @@ pub fn Window.add(edit self, announcement: Announcement, read_at: Date) {
       if number != @next_segment { fail Refusal.wrong_number }
       length = @open_length()
       if length == 0 { fail Refusal.empty_segment }
-      @close_segment(length, is_gap: false)
+      @close_segments(1, length, is_gap: false)
     }
   }
 }
 
 // Gives up on the open segment and the hinted part, because their segmenter is gone. Players have
 // seen both numbers, so the next segmenter gets new ones. `started` is the packager's start.
-pub fn Window.mark_gap(edit self, started: Date) {
-  claim @segments.last() is some(gap) and gap.is_gap and gap.number == old @next_segment
+pub fn Window.mark_gap(edit self, started: Date, now: Date) {
+  claim @ends_with_gap()
+  claim if not @limits.is_switchable { @segments.last()?.number == old @next_segment }
   claim @next_segment > old @next_segment and @next_part > old @next_part
   claim every part in @parts { (old @parts).has(part) }
   claim every segment in @segments { segment.is_gap or (old @segments).has(segment) }
 
-  if @limits.is_switchable { @next_date = @next_date else started }
-  @close_segment(max(@open_length(), @limits.segment_target), is_gap: true)
+  if @limits.is_switchable {
+    began = @next_date else started
+    @next_date = began
+    @close_outage(max(now - began, max(@open_length(), shortest_outage)))
+  } else {
+    @close_segments(1, @gap_length(), is_gap: true)
+  }
+
   @next_part += 1
+}
+
+const shortest_outage: Seconds = 0.001
+
+fn Window.gap_length(self) -> Seconds { max(@open_length(), @limits.segment_target) }
+
+// Lists an outage as gaps in a row. The last takes what's left once that would fit in a segment.
+fn Window.close_outage(edit self, length: Seconds) {
+  var left = length
+  if left >= @limits.too_long() {
+    first = @gap_length()
+    @close_segments(1, first, is_gap: true)
+    left -= first
+  }
+
+  if left >= @limits.too_long() {
+    target = @limits.segment_target
+    count = (left - @limits.too_long()).units / target.units + 1
+    @close_segments(count, target, is_gap: true)
+    left -= target * count
+  }
+
+  @close_segments(1, left, is_gap: true)
 }
 
 // Carries on from where an earlier run of the packager stopped. What it listed may not fit other
@@ -186,7 +216,7 @@ pub fn Window.resume(edit self, limits: Limits, started: Date) {
     if not limits.is_switchable { @next_date = none }
   }
 
-  @mark_gap(started)
+  @mark_gap(started, now: started)
 }
 
 // No stream counts this far, so a file with such a number is a stray. Jumping past it could use up
@@ -214,16 +244,22 @@ pub fn Window.skip_parts(edit self, on_disk: [Number]) {
   }
 }
 
-// Makes the open segment a whole one, and slides the window.
-fn Window.close_segment(edit self, length: Seconds, is_gap: Bool) {
-  if @segments.size == @limits.capacity {
-    oldest = @segments.remove(0)
-    if oldest.is_gap { @expired_gaps += 1 }
+// Makes whole segments of this length, starting with the open one, and slides the window. A long
+// outage has millions, so those that it would slide past are only counted.
+fn Window.close_segments(edit self, count: Int, length: Seconds, is_gap: Bool) {
+  unlisted = max(count - @limits.capacity, 0)
+  expired = max(@segments.size + count - unlisted - @limits.capacity, 0)
+  @expired_gaps += @segments[..expired].count(segment => segment.is_gap)
+  if is_gap { @expired_gaps += unlisted }
+  @segments.remove_range(0, expired)
+
+  for i in unlisted..count {
+    date = @next_date.map(first => first + length * i)
+    @segments.push(Segment { number: @next_segment + i, length, is_gap, date })
   }
 
-  @segments.push(Segment { number: @next_segment, length, is_gap, date: @next_date })
-  @next_segment += 1
-  @next_date = @next_date.map(date => date + length)
+  @next_segment += count
+  @next_date = @next_date.map(first => first + length * count)
 
   first_with_parts = @next_segment - min(@segments.size, segments_with_parts)
   @parts.retain(part => part.segment >= first_with_parts)

@@ -142,3 +142,42 @@ test "a date that a playlist can't print is out of range" {
   tell(edit window, "segment 0")
   expect not window.is_in_range()
 }
+
+// The lengths of the gaps for an outage that begins at noon, after parts of these lengths.
+fn gaps_for(outage: Seconds, parts: [Seconds] = []) -> List<Seconds> {
+  var window = Window.new(switchable)
+  for length in parts {
+    window.add(:part(window.next_part, length, false), noon + length)
+  }
+
+  window.mark_gap(noon, noon + outage)
+  expect window.segments.all(segment => segment.is_gap) and window.next_part == parts.size + 1
+  window.segments.map(segment => segment.length)
+}
+
+test "an outage is listed as gaps that add up to it" {
+  expect gaps_for(0.3) == [0.3]
+  expect gaps_for(4.499) == [4.499]
+  expect gaps_for(4.5) == [4, 0.5]
+  expect gaps_for(8.499) == [4, 4.499]
+  expect gaps_for(8.5) == [4, 4, 0.5]
+  expect gaps_for(12.2) == [4, 4, 4.2]
+  expect gaps_for(10, [1, 1, 1, 1, 0.4]) == [4.4, 4, 1.6]
+  expect gaps_for(4.5, [1, 1, 1, 1, 0.499999]) == [4.499999, 0.000001]
+}
+
+test "an outage lasts a millisecond, or as long as its parts, even if the clock went back" {
+  outage = each(Seconds.units(0), -3600)
+  expect gaps_for(outage) == [0.001]
+  expect gaps_for(outage, [0.000001]) == [0.001]
+  expect gaps_for(outage, [1, 0.5]) == [1.5]
+}
+
+test "an outage's first gap keeps its parts while it's one of the newest three" {
+  var window = Window.new(switchable)
+  tell(edit window, "part 0 1", noon + 1)
+  gaps = each(1..=7)
+  window.mark_gap(noon, noon + Seconds.units(4_000_000) * gaps)
+  expect window.next_segment == gaps
+  expect window.parts_of(0).size == if gaps <= 3 { 1 } else { 0 }
+}
