@@ -930,3 +930,87 @@ test "with no date yet, an outage runs from the packager's start until the segme
   expect times_of_day() == ["12:00:00.000Z", "12:00:04.000Z"]
     and tagged("#EXTINF:") == ["4,", "2.001,"]
 }
+
+test "the next run lists the end of a year's outage" with Clock = clock_at_noon() {
+  script(one_segment_and_a_part())
+  script([])
+  run_with_defaults(6s)
+  for part in 0..5 { Fs.files["live/hd/part-{part}.ts"] = [] }
+  Fs.files["live/hd/segment-0.ts"] = []
+
+  Clock.ms += (365 * 24h - 1s).ms()
+  run_with_defaults(1s)
+  expect tagged("#EXT-X-MEDIA-SEQUENCE:") == ["7883995"]
+  expect tagged("#EXT-X-DISCONTINUITY-SEQUENCE:") == ["7883994"]
+  expect listing() == "{"gap.ts ".repeat(6)}part-6.ts"
+    and tagged("#EXTINF:") == List.filled(6, "4,")
+  expect tagged("#EXT-X-PROGRAM-DATE-TIME:").last() == "2028-01-07T12:00:01.000Z"
+  expect logged("gap") == [`,"segment":1,"gaps":7884000,"rendition":"hd"}`]
+  expect starts() == ["0 0", "7884001 6"]
+  expect io.list_names("live/hd") == ["playlist.m3u8", "window.json"]
+}
+
+test "turning --switchable on or off keeps only the numbering" with Clock = clock_at_noon() {
+  sim.set_max_delay(0ms)
+
+  // The release before --switchable wrote this.
+  io.make_folders("live/hd")
+  io.save(
+    "live/hd/window.json",
+    """
+      \{"limits":\{"capacity":6,"part_target":1.000000,"segment_target":4.000000},
+      "segments":[
+      \{"number":0,"length":4.000000,"is_gap":false},
+      \{"number":1,"length":4.000000,"is_gap":false},
+      \{"number":2,"length":4.000000,"is_gap":false}],
+      "parts":[
+      \{"number":0,"segment":0,"length":1.000000,"is_independent":false},
+      \{"number":1,"segment":0,"length":1.000000,"is_independent":false},
+      \{"number":2,"segment":0,"length":1.000000,"is_independent":false},
+      \{"number":3,"segment":0,"length":1.000000,"is_independent":false},
+      \{"number":4,"segment":1,"length":1.000000,"is_independent":false},
+      \{"number":5,"segment":1,"length":1.000000,"is_independent":false},
+      \{"number":6,"segment":1,"length":1.000000,"is_independent":false},
+      \{"number":7,"segment":1,"length":1.000000,"is_independent":false},
+      \{"number":8,"segment":2,"length":1.000000,"is_independent":false},
+      \{"number":9,"segment":2,"length":1.000000,"is_independent":false},
+      \{"number":10,"segment":2,"length":1.000000,"is_independent":false},
+      \{"number":11,"segment":2,"length":1.000000,"is_independent":false}],
+      "next_part":12,"next_segment":3,"expired_gaps":0}
+      """,
+  )
+  for _ in 0..3 { script([]) }
+
+  run_with_defaults(1s)
+  expect listing() == "gap.ts part-13.ts" and tagged("#EXT-X-MEDIA-SEQUENCE:") == ["3"]
+  expect tagged("#EXTINF:") == ["0.001,"] and times_of_day() == ["12:00:00.000Z"]
+
+  run_with_defaults(1s, "-r hd=1")
+  expect listing() == "gap.ts part-14.ts" and tagged("#EXT-X-MEDIA-SEQUENCE:") == ["4"]
+  expect tagged("#EXTINF:") == ["4,"] and not playlist_of().contains("DATE-TIME")
+  expect not playlist_of().contains("REPORT") and starts() == ["4 13", "5 14"]
+
+  // The dates were forgotten.
+  run_with_defaults(1s)
+  expect tagged("#EXTINF:") == ["0.001,"] and times_of_day() == ["12:00:02.000Z"]
+}
+
+test "a run that dated nothing doesn't lengthen the next one's outage"
+    with Clock = clock_at_noon() {
+  for _ in 0..2 { script([]) }
+  run_with_defaults(3s)
+  run_with_defaults(1s)
+  expect tagged("#EXTINF:") == ["0.001,"] and times_of_day() == ["12:00:03.000Z"]
+}
+
+test "a window file with a damaged date or target stops the packager" with Clock = clock_at_noon() {
+  script(one_segment_and_a_part())
+  run_with_defaults(6s)
+  (sound, damaged) = each(
+    (`"date":1799323201`, `"date":-9000000000000`),
+    (`"next_date":1799323205`, `"next_date":9000000000000`),
+    (`"part_target":1`, `"part_target":9000000000000`),
+  )
+  io.save("live/hd/window.json", io.read_text("live/hd/window.json").replace(sound, damaged))
+  expect run_for(1s, "--switchable -r hd=1") == 1 and logged("can't resume").size == 1
+}

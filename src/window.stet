@@ -12,6 +12,8 @@ pub data Limits {
   segment_target: Seconds,      // the longest segment, once that's rounded to whole seconds
   is_switchable: Bool = false,  // whether segments have dates
 }
+  // These are the command line's bounds. A later run adds up dated parts even if its own differ.
+  where not is_switchable or (part_target <= segment_target and 1 <= segment_target <= 86_400)
 
 // Without --switchable, window.json has no trace of it.
 pub Limits is Json { omits_defaults = true }
@@ -208,6 +210,8 @@ pub fn Window.resume(edit self, limits: Limits, started: Date) {
   claim every part in @parts { (old @parts).has(part) }
   claim every segment in @segments { segment.is_gap or (old @segments).has(segment) }
 
+  // Players have seen the open segment reach this far, even if its parts are about to go.
+  outage_end = if @next_date is some(date) { max(started, date + @open_length()) } else { started }
   if limits != @limits {
     @expired_gaps += @segments.count(segment => segment.is_gap)
     @segments.clear()
@@ -216,7 +220,7 @@ pub fn Window.resume(edit self, limits: Limits, started: Date) {
     if not limits.is_switchable { @next_date = none }
   }
 
-  @mark_gap(started, now: started)
+  @mark_gap(started, outage_end)
 }
 
 // No stream counts this far, so a file with such a number is a stray. Jumping past it could use up

@@ -181,3 +181,21 @@ test "an outage's first gap keeps its parts while it's one of the newest three" 
   expect window.next_segment == gaps
   expect window.parts_of(0).size == if gaps <= 3 { 1 } else { 0 }
 }
+
+test "resuming with other limits keeps the dates, and the outage covers the parts that go" {
+  var window = Window.new(switchable)
+  for line in ["part 0 1", "segment 0", "part 1 1", "part 2 0.75"] { tell(edit window, line) }
+  window.resume(Limits { ..switchable, segment_target: 1 }, each(noon - 3600, noon + 1.75))
+  expect window.parts == [] and window.next_part == 4
+  expect window.segments == [
+    Segment { number: 1, length: 1, is_gap: true, date: noon },
+    Segment { number: 2, length: 0.75, is_gap: true, date: noon + 1 },
+  ]
+}
+
+test "parts that never had a date don't lengthen the outage that turns dates on" {
+  var window = window_after(["part 0 0.5"])
+  window.resume(Limits { ..window.limits, is_switchable: true }, noon)
+  expect window.segments == [Segment { number: 0, length: 0.001, is_gap: true, date: noon }]
+  expect window.parts == []
+}
