@@ -4,7 +4,8 @@ import io
 import json
 import logging
 import ./media { MediaFile }
-import ./playlist { Name, Rendition }
+import ./playlist { Name, Rendition, Report }
+import ./reports { Edges }
 import ./root { Root }
 import ./window { Window }
 
@@ -15,9 +16,11 @@ pub fn save_index(out: Path, renditions: [Rendition]) {
   io.save("{out}/index.m3u8", playlist.index(renditions))
 }
 
-pub type Folder { root: Root, pub readonly path: Path }
+pub type Folder { root: Root, name: Name, pub readonly path: Path }
 
-pub fn Folder.new(root: Root, name: Name) -> Folder { Folder { root, path: root.path_of(name) } }
+pub fn Folder.new(root: Root, name: Name) -> Folder {
+  Folder { root, name, path: root.path_of(name) }
+}
 
 const window_file_name = "window.json"
 
@@ -78,7 +81,11 @@ pub fn Folder.publish(self, window: Window) {
   }
 
   // No player is sent to a file that's gone.
-  claim before Folder.remove(_, file) { not playlist.names(playlist.of_window(window).bytes, file) }
+  claim before Folder.remove(_, file) {
+    every Folder.save_playlist(_, _, others) returned _ {
+      not playlist.names(playlist.of_window(window, others).bytes, file)
+    }
+  }
 
   // A later run knows of every number that a player has seen, however this one ends.
   claim before Folder.save_playlist(folder, shown) {
@@ -91,8 +98,9 @@ pub fn Folder.publish(self, window: Window) {
   @root.check_is_ours()
   @save_window(window)
   @root.check_is_ours()
-  @save_playlist(window)
+  @save_playlist(window, Edges.reports_for(@name))
   @root.check_is_ours()
+  if window.limits.is_switchable and window.live_edge() is some(edge) { Edges.record(@name, edge) }
   for file in @media_files() {
     if window.has_expired(file) { @remove(file) }
   }
@@ -110,15 +118,15 @@ fn Folder.save_window(self, window: Window) {
   io.save(@file(window_file_name), json.encode(window))
 }
 
-fn Folder.save_playlist(self, window: Window) {
+fn Folder.save_playlist(self, window: Window, others: [Report]) {
   claim never uses files except [io.save]
   claim before io.save(path, saved, _) {
-    path == @file("playlist.m3u8") and saved == playlist.of_window(window).bytes
+    path == @file("playlist.m3u8") and saved == playlist.of_window(window, others).bytes
   }
 
   claim if succeeds { io.save(durable: true) returned _ }
 
-  io.save(@file(playlist.file_name), playlist.of_window(window))
+  io.save(@file(playlist.file_name), playlist.of_window(window, others))
 }
 
 // These include files that a segmenter wrote and never announced.

@@ -1,7 +1,9 @@
 import system { FakeDisk, FakeLog }
 import ./samples { add_segments, tell, window_after }
 
-with Fs, Disk, FileInfo, FileControl = FakeDisk.new(), Log = FakeLog.new()
+with Fs, Disk, FileInfo, FileControl = FakeDisk.new(),
+  Log = FakeLog.new(),
+  Edges = reports.SavedEdges.new(["hd", "sd"])
 
 fn folder_with(names: [Str]) -> Folder {
   (out, _lock) = Root.lock("live")
@@ -21,7 +23,7 @@ test "publishing removes what has expired, and nothing else" {
   add_segments(edit window, 2)
 
   folder.publish(window)
-  expect io.read_text("live/hd/playlist.m3u8") == playlist.of_window(window)
+  expect io.read_text("live/hd/playlist.m3u8") == playlist.of_window(window, [])
   expect media_names()
     == ["part-2.ts", "part-4.ts", "part-9.ts", "poster.ts", "segment-1.ts", "segment-2.ts"]
 }
@@ -51,7 +53,7 @@ test "a power failure never brings back a hint whose segment is gone" {
   Disk.power_loss_after = each(0..24)
   folder.publish(window) catch io.Error(_) {}
   Disk.restart(each(0..10))
-  expect io.read_text("live/hd/playlist.m3u8") == playlist.of_window(window)
+  expect io.read_text("live/hd/playlist.m3u8") == playlist.of_window(window, [])
     or media_names() == ["part-0.ts", "segment-0.ts"]
 }
 

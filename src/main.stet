@@ -13,6 +13,7 @@ import ./folder
 import ./log_writer { Pending }
 import ./media { Seconds }
 import ./playlist { BitsPerSecond, Name, Rendition }
+import ./reports { Edges, SavedEdges }
 import ./root { InUse, Replaced, Root, SharedFolder }
 import ./segmenter
 import ./supervisor { Settings, Supervisor }
@@ -93,11 +94,14 @@ fn serve(options: Options) {
   settings = options.settings(dates.now())
   (out, _lock) = Root.lock(options.out.path())
   renditions = options.renditions.map(((name, bandwidth)) => Rendition { name, bandwidth })
-  out.make_folders(renditions.map(each => copy each.name))
+  names = renditions.map(each => copy each.name)
+  out.make_folders(names)
 
-  var supervisors = renditions.map(each => Supervisor.open(out, each.name, settings))
-  folder.save_index(out.path, renditions)
-  tasks.each(edit supervisors, (_, edit each) => each.run())
+  with Edges = SavedEdges.new(names) {
+    var supervisors = names.map(name => Supervisor.open(out, name, settings))
+    folder.save_index(out.path, renditions)
+    tasks.each(edit supervisors, (_, edit each) => each.run())
+  }
 }
 
 // Returns the exit code.

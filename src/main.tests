@@ -1014,3 +1014,102 @@ test "a window file with a damaged date or target stops the packager" with Clock
   io.save("live/hd/window.json", io.read_text("live/hd/window.json").replace(sound, damaged))
   expect run_for(1s, "--switchable -r hd=1") == 1 and logged("can't resume").size == 1
 }
+
+fn reports_in(name: Str) -> List<Text> { tagged("#EXT-X-RENDITION-REPORT:URI=", name) }
+
+// The steps of a segmenter that announces a part of a second at 1 s, 2 s and so on.
+fn each_second(parts: Int) -> List<ScriptStep> {
+  var steps = List<ScriptStep>()
+  for part in 0..parts {
+    steps.append([:sleep(1s), :stdout("part {part} 1\n")])
+    if part % 4 == 3 { steps.push(:stdout("segment {part / 4}\n")) }
+  }
+
+  steps
+}
+
+test "a playlist reports where the others had got to when it was saved"
+    with Clock = clock_at_noon() {
+  script(each_second(3), "a")
+  Exec.register_once(
+    "cut",
+    Script {
+      steps: [
+        :sleep(500ms),
+        :stdout("part 0 1\npart 1 1\npart 2 1\npart 3 1\nsegment 0\npart 4 1\npart 5 1\n"),
+        :sleep(1s),
+        :stdout("segment 1\n"),
+        :sleep(1s),
+      ],
+    },
+    ["b"],
+  )
+  script([], "c")
+
+  _ = tasks.all(
+    () => {
+      _ = tasks.sleep(1.2s)
+      first = playlist_of("a")
+      expect first.cut_text("HINT:TYPE=PART,URI=\"part-1.ts\"\n").1
+        == "#EXT-X-RENDITION-REPORT:URI=\"../b/playlist.m3u8\",LAST-MSN=1,LAST-PART=1\n"
+
+      _ = tasks.sleep(1s)
+      second = playlist_of("a")
+      expect second != first and listing("b").contains("segment-1.ts")
+      expect reports_in("a") == [`"../b/playlist.m3u8",LAST-MSN=1,LAST-PART=1`]
+
+      _ = tasks.sleep(500ms)
+      expect listing("b").contains("gap.ts") and playlist_of("a") == second
+    },
+    () => run_with_defaults(3.2s, "--switchable -r a=1 -r b=1 -r c=1"),
+  )
+
+  expect reports_in("a") == [`"../b/playlist.m3u8",LAST-MSN=2`]
+}
+
+test "a report stays at the last good save, and the rendition that can't save holds up no other"
+    with Clock = clock_at_noon() {
+  script(each_second(9), "a")
+  script(
+    [:stdout("part 0 1\npart 1 1\n"), :sleep(700ms), :stdout("part 2 1\npart 3 1\nsegment 0\n")],
+    "b",
+  )
+  script([], "b")
+  _ = tasks.all(
+    () => {
+      _ = tasks.sleep(200ms)
+      Fs.denied = [each("live/b/playlist.m3u8", "live/b/window.json")]
+      for part in 0..6 {
+        _ = tasks.sleep(1s)
+        expect tagged("#EXT-X-PART:", "a").size == part + 1
+        expect reports_in("a") == [`"../b/playlist.m3u8",LAST-MSN=0,LAST-PART=1`]
+      }
+
+      Fs.denied = []
+    },
+    () => run_with_defaults(7.2s, "--switchable -r a=1 -r b=1"),
+  )
+
+  expect logged("can't publish").size == 7
+    and reports_in("a") == [`"../b/playlist.m3u8",LAST-MSN=1`]
+}
+
+test "reports are in the command line's order, and need --switchable" {
+  for i, name in ["a", "b", "c"] { script([:sleep(1s * (i + 1)), :stdout("part 0 1\n")], name) }
+  option = each("--switchable", "")
+  run_with_defaults(4s, "{option} -r b=1 -r c=1 -r a=1")
+
+  reported = reports_in("c").map(report => copy report.split('/').list()[1])
+  expect reported == if option == "" { [] } else { ["b", "a"] }
+}
+
+test "there's no report on what an earlier run saved" with Clock = clock_at_noon() {
+  for name in ["a", "b", "old"] { script(each_second(1), name) }
+  run_with_defaults(2s, "--switchable -r a=1 -r b=1 -r old=1")
+  for name in ["a", "b"] { script([], name) }
+  run_with_defaults(1s, "--switchable -r a=1 -r b=1")
+
+  // The first playlists are saved in order. A gap's parts count as its own.
+  expect reports_in("a").is_empty()
+  expect reports_in("b") == [`"../a/playlist.m3u8",LAST-MSN=0,LAST-PART=0`]
+}

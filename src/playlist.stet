@@ -3,7 +3,7 @@ part proofs/playlist
 
 import ./dates { Date }
 import ./media { MediaFile, Number, Seconds }
-import ./window { Part, Segment, Window }
+import ./window { LiveEdge, Part, Segment, Window }
 
 pub const file_name = "playlist.m3u8"
 
@@ -13,6 +13,9 @@ pub type Name = Text
 
 pub type BitsPerSecond = Int where it >= 1
 pub data Rendition { name: Name, bandwidth: BitsPerSecond }
+
+// Tells a player how far another rendition's playlist has got.
+pub data Report { name: Name, edge: LiveEdge }
 
 fn is_name(text: Str) -> Bool {
   first = text.bytes.first() else return false
@@ -30,7 +33,7 @@ pub fn index(renditions: [Rendition]) -> Text {
 }
 
 // One rendition's media playlist.
-pub fn of_window(window: Window) -> Text {
+pub fn of_window(window: Window, reports: [Report]) -> Text {
   // A player finds the window's parts and segments, in order, and one hint, at its next part.
   spec lines = result.bytes.parts('\n')
   claim lines.flat_map(line => part_uri(line))
@@ -47,7 +50,7 @@ pub fn of_window(window: Window) -> Text {
     not names(result.bytes, file) or window.lists(file) or window.hints_at(file)
   }
 
-  written = lines_of(window)
+  written = lines_of(window, reports)
   text = join_lines(written)
   proof same_uris(written)
   text
@@ -71,7 +74,7 @@ fn join_lines(lines: [Text]) -> Text {
 }
 
 // A segment's date and parts come before it, and the open segment's come last.
-fn lines_of(window: Window) -> List<Text> {
+fn lines_of(window: Window, reports: [Report]) -> List<Text> {
   claim every line in result { not line.bytes.has('\n') }
   claim any line in result { line.bytes == sequence_line(window) }
   claim result.flat_map(line => part_uri(line.bytes))
@@ -108,6 +111,7 @@ fn lines_of(window: Window) -> List<Text> {
   }
 
   lines.push(hint_line(window.next_part))
+  lines.append(reports.map(report => report_line(report)))
   lines
 }
 
@@ -162,6 +166,12 @@ fn hint_line(number: Number) -> Text {
   claim segment_uri(result.bytes) == [] and part_uri(result.bytes) == []
 
   "#EXT-X-PRELOAD-HINT:TYPE=PART,URI=\"{MediaFile.part(number).name()}\""
+}
+
+fn report_line(report: Report) -> Text {
+  uri = "../{report.name}/{file_name}"
+  last_part = if report.edge.part is some(position) { ",LAST-PART={position}" } else { "" }
+  "#EXT-X-RENDITION-REPORT:URI=\"{uri}\",LAST-MSN={report.edge.segment}{last_part}"
 }
 
 fn seconds(length: Seconds) -> Text {

@@ -1,7 +1,7 @@
 import ./samples { add_gap, add_segments, tell, window_after }
 
 test "a new playlist has only a hint at the first part" {
-  expect of_window(window_after([])) == """
+  expect of_window(window_after([]), []) == """
     #EXTM3U
     #EXT-X-VERSION:6
     #EXT-X-TARGETDURATION:2
@@ -16,7 +16,7 @@ test "a new playlist has only a hint at the first part" {
 
 test "parts come before their segment, and the hint comes last" {
   window = window_after(["part 0 0.5 independent", "part 1 0.25", "segment 0", "part 2 0.5"])
-  expect of_window(window).ends_with("""
+  expect of_window(window, []).ends_with("""
     #EXT-X-PART:DURATION=0.5,URI="part-0.ts",INDEPENDENT=YES
     #EXT-X-PART:DURATION=0.25,URI="part-1.ts"
     #EXTINF:0.75,
@@ -27,10 +27,24 @@ test "parts come before their segment, and the hint comes last" {
     """)
 }
 
+test "reports follow the hint" {
+  reports: List<Report> = [
+    Report { name: "360p", edge: LiveEdge { segment: 7, part: 1 } },
+    Report { name: "audio", edge: LiveEdge { segment: 0, part: none } },
+  ]
+
+  expect of_window(window_after([]), reports).ends_with("""
+    #EXT-X-PRELOAD-HINT:TYPE=PART,URI="part-0.ts"
+    #EXT-X-RENDITION-REPORT:URI="../360p/playlist.m3u8",LAST-MSN=7,LAST-PART=1
+    #EXT-X-RENDITION-REPORT:URI="../audio/playlist.m3u8",LAST-MSN=0
+
+    """)
+}
+
 test "the media sequence is the oldest segment's number" {
   var window = window_after([])
   add_segments(edit window, 5)
-  lines = of_window(window).lines().map(line => copy line)
+  lines = of_window(window, []).lines().map(line => copy line)
   expect lines.has("#EXT-X-MEDIA-SEQUENCE:3")
   expect lines.filter(line => not line.starts_with("#")) == ["segment-3.ts", "segment-4.ts"]
 }
@@ -38,7 +52,7 @@ test "the media sequence is the oldest segment's number" {
 test "a gap keeps its announced parts, and is followed by a discontinuity" {
   var window = window_after(["part 0 0.5"])
   add_gap(edit window)
-  expect of_window(window).ends_with("""
+  expect of_window(window, []).ends_with("""
     #EXT-X-PART:DURATION=0.5,URI="part-0.ts"
     #EXTINF:2,
     #EXT-X-GAP
@@ -53,10 +67,10 @@ test "a discontinuity is counted once it has left the window" {
   var window = window_after([])
   add_gap(edit window)
   add_segments(edit window, 1)
-  expect of_window(window).contains("#EXT-X-DISCONTINUITY-SEQUENCE:0\n")
+  expect of_window(window, []).contains("#EXT-X-DISCONTINUITY-SEQUENCE:0\n")
   add_segments(edit window, 1)
-  expect of_window(window).contains("#EXT-X-DISCONTINUITY-SEQUENCE:1\n")
-  expect not of_window(window).contains("#EXT-X-DISCONTINUITY\n")
+  expect of_window(window, []).contains("#EXT-X-DISCONTINUITY-SEQUENCE:1\n")
+  expect not of_window(window, []).contains("#EXT-X-DISCONTINUITY\n")
 }
 
 type Step = part | segment | gap
@@ -76,7 +90,7 @@ test "each part is listed just before its own segment" (
 
     // A player counts segments by their URIs.
     var segment = window.first_segment(), found = List<(Text, Int)>()
-    for line in of_window(window).lines() {
+    for line in of_window(window, []).lines() {
       if line.starts_with("#EXT-X-PART:") { found.push((line.split('"').list()[1], segment)) }
       if not line.starts_with("#") { segment += 1 }
     }

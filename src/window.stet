@@ -103,11 +103,23 @@ pub fn Window.parts_of(self, segment: Number) -> List<Part> {
   @parts.filter(part => part.segment == segment)
 }
 
+// The newest listed segment, and the position of its last part, counting from 0 within it.
+pub data LiveEdge { segment: Number, part: Number? }
+
+// Returns none if nothing is listed.
+pub fn Window.live_edge(self) -> LiveEdge? {
+  segment = if @has_open_parts() { @next_segment } else { try @segments.last()?.number }
+  parts = @parts_of(segment).size
+  LiveEdge { segment, part: if parts > 0 { parts - 1 } else { none } }
+}
+
+fn Window.has_open_parts(self) -> Bool { @parts.any(part => part.segment == @next_segment) }
+
 fn Window.open_length(self) -> Seconds { @parts_of(@next_segment).sum(part => part.length) }
 
 // Whether the current segmenter has had nothing listed. Each but a stream's first follows a gap.
 fn Window.awaits_first_part(self) -> Bool {
-  (@segments.last()?.is_gap else true) and not @parts.any(part => part.segment == @next_segment)
+  (@segments.last()?.is_gap else true) and not @has_open_parts()
 }
 
 // Lists what a segmenter has announced, or fails with a Refusal and changes nothing.
