@@ -2,8 +2,10 @@
 // keeps checking the rules.
 import io
 import tasks
-import server/scenarios { HostProcess, read_file, start_command, wait }
+import time
+import server/scenarios { HostProcess, move_clock, read_file, start_command, wait }
 import ./main
+import ./media
 
 const command = "--out live --segmenter cut -r hd=3000000 -r sd=800000 --window 1 --stall-after 1500ms --segment-target 1s"
 
@@ -75,8 +77,8 @@ fn Player.poll(edit self, is_packager_running: Bool) {
   @hinted_segment = next_segment
 }
 
-fn watch(edit players: [Player], packager: HostProcess, time: Duration) {
-  for _ in 0..time.ms() / 100 {
+fn watch(edit players: [Player], packager: HostProcess, length: Duration) {
+  for _ in 0..length.ms() / 100 {
     wait(100ms)
     for edit player in players { player.poll(packager.exit_code() is none) }
   }
@@ -103,5 +105,83 @@ test "players see the rules kept through stalls, crashes and a failing disk" wit
     for i, player in players {
       expect player.hinted_segment >= before[i].0 + 6 and player.gaps.size > before[i].1
     }
+  })
+}
+
+// A player that switches between the renditions, and so goes by their dates and reports.
+type Switcher { dates: Map<(Text, Int), Moment> = Map(), reports: Int = 0 }
+
+// A playlist's newest segment, and how many parts it has.
+fn newest_in(text: Str) -> (Int, Int) {
+  var segment = number_after("MEDIA-SEQUENCE:", text), parts = 0, newest = (-1, 0)
+  for line in text.lines() {
+    if line.starts_with("#EXT-X-PART:") {
+      parts += 1
+      newest = (segment, parts)
+    } else if not line.starts_with("#") {
+      newest = (segment, parts)
+      segment += 1
+      parts = 0
+    }
+  }
+
+  newest
+}
+
+fn Switcher.poll(edit self, name: Str) {
+  text = read_file("live/{name}/playlist.m3u8") else return
+  var segment = number_after("MEDIA-SEQUENCE:", text), date: Moment? = none
+  var previous_end = Moment.epoch()
+  for line in text.lines() {
+    if line.strip_prefix("#EXT-X-PROGRAM-DATE-TIME:") is some(printed) {
+      begins = time.parse(printed) else panic("that's a date")
+      expect begins >= previous_end and @dates.get_or_insert((name, segment), begins) == begins
+      date = begins
+    } else if line.starts_with("#EXT-X-PART:") {
+      expect date is not none
+    } else if line.strip_prefix("#EXTINF:") is some(length) {
+      seconds = media.Seconds.read(length.trim_suffix(",")) else panic("that's a length")
+      previous_end = (date.take() else panic("each segment has a date")) + seconds.units * 1us
+      segment += 1
+    } else if line.starts_with("#EXT-X-RENDITION-REPORT:") {
+      other = read_file("live/{line.split('/').list()[1]}/playlist.m3u8") else panic("it was saved")
+      parts = if line.contains("LAST-PART=") { number_after("LAST-PART=", line) + 1 } else { 0 }
+      expect (number_after("LAST-MSN=", line), parts) <= newest_in(other)
+      @reports += 1
+    }
+  }
+}
+
+fn Switcher.watch(edit self, length: Duration) {
+  for _ in 0..length.ms() / 50 {
+    wait(50ms)
+    for name in ["hd", "sd"] { @poll(name) }
+  }
+}
+
+test "dates and reports can be relied on through crashes, a failing disk and a clock that jumps"
+    with scenarios {
+  set_time_limit(120s)
+  scenarios.run(main.main, autostart: false, other_programs: segmenter, () => {
+    switchable = "{command.replace("--window 1", "--window 4")} --switchable"
+    var player = Switcher {}
+    first = simulate(() => {
+      packager = start_command(switchable)
+      player.watch(1s)
+      move_clock(-1h)
+      player.watch(2s)
+      packager
+    })
+
+    first.signal(:kill)
+    player.watch(100ms)
+    before = (player.dates.size, player.reports)
+
+    move_clock(2h)
+    second = start_command(switchable)
+    player.watch(3s)
+    second.signal(:term)
+    expect second.wait_for_exit(2s) == 143
+    expect player.dates.size >= before.0 + 12 and player.reports > before.1
   })
 }

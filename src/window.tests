@@ -199,3 +199,109 @@ test "parts that never had a date don't lengthen the outage that turns dates on"
   expect window.segments == [Segment { number: 0, length: 0.001, is_gap: true, date: noon }]
   expect window.parts == []
 }
+
+type DatedStep =
+  | part(PartMicros)
+  | segment
+  | outage
+  | next_run(SmallCapacity, Target)
+  | clock(ClockChange)
+
+type PartMicros = Int where 1 <= it <= 1_000_000
+type Target = Int where 1 <= it <= 3
+type ClockChange = Int where -10_000 <= it <= 30_000  // in milliseconds
+
+// A slow model of --switchable, which keeps the whole stream and adds its gaps one by one.
+type DatedStream {
+  target: Seconds,
+  started: Date = noon,
+  whole: List<Segment> = [],
+  first_listed: Int = 0,
+  open_date: Date? = none,
+  open_length: Seconds = 0,
+  is_new_segmenter: Bool = true,
+}
+
+fn DatedStream.previous_end(self) -> Date? {
+  last = try @whole.last()
+  (try last.date) + last.length
+}
+
+fn DatedStream.add_part(edit self, length: Seconds, now: Date) {
+  if @open_date is none {
+    by_clock = now - length
+    end = @previous_end() else by_clock
+    @open_date = if @is_new_segmenter and by_clock >= end { by_clock } else { end }
+  }
+
+  @is_new_segmenter = false
+  @open_length += length
+}
+
+fn DatedStream.close(edit self, length: Seconds, is_gap: Bool) {
+  date = @open_date else @previous_end() else @started
+  @whole.push(Segment { number: @whole.size, length, is_gap, date })
+  @open_date = none
+  @open_length = 0
+}
+
+fn DatedStream.add_outage(edit self, now: Date, drops_parts: Bool) {
+  var left = now - (@open_date else @previous_end() else @started)
+  if left < 0.001 { left = 0.001 }
+  if left < @open_length { left = @open_length }
+  if drops_parts { @open_length = 0 }
+  while left >= @target + 0.5 {
+    length = if @open_length > @target { @open_length } else { @target }
+    @close(length, is_gap: true)
+    left -= length
+  }
+
+  @close(left, is_gap: true)
+  @is_new_segmenter = true
+}
+
+test "dates and gaps match the model, whatever the clock does" (steps: List<DatedStep>) {
+  var window = Window.new(Limits { ..switchable, capacity: 3, segment_target: 2 })
+  var model = DatedStream { target: 2 }, now = noon
+  for step in steps {
+    match step {
+      :part(micros) => {
+        length = Seconds.units(micros)
+        if model.open_length + length >= model.target + 0.5 { continue }
+        window.add(:part(window.next_part, length, false), now)
+        model.add_part(length, now)
+      }
+      :segment => {
+        if model.open_length == 0 { continue }
+        tell(edit window, "segment {model.whole.size}", now)
+        model.close(model.open_length, is_gap: false)
+      }
+      :outage => {
+        window.mark_gap(model.started, now)
+        model.add_outage(now, drops_parts: false)
+      }
+      :next_run(capacity, seconds) => {
+        limits = Limits {
+          ..switchable,
+          capacity,
+          segment_target: Seconds.units(seconds * 1_000_000),
+        }
+
+        has_changed = limits != window.limits
+        window = json.decode_saved<Window>(json.encode(window))
+        window.resume(limits, now)
+
+        if has_changed { model.first_listed = model.whole.size }
+        model.target = limits.segment_target
+        model.started = now
+        model.add_outage(now, drops_parts: has_changed)
+      }
+      :clock(change) => now += Seconds.units(change * 1000)
+    }
+
+    model.first_listed = max(model.first_listed, model.whole.size - window.limits.capacity)
+    expect window.segments == model.whole[model.first_listed..]
+    expect window.next_date == (model.open_date else model.previous_end())
+    expect window.expired_gaps == model.whole[..model.first_listed].count(each => each.is_gap)
+  }
+}
