@@ -14,6 +14,7 @@ pub fn is_printable(date: Date) -> Bool { -62_167_219_200 <= date < 253_402_300_
 // Rounds down to a millisecond, as in 2027-01-07T12:00:01.000Z.
 pub fn text(date: Date) -> Text {
   require is_printable(date)
+  claim not result.bytes.has('\n')
 
   time.format_ms(Moment.from_ms(date.units.floor_div(1000)))
 }

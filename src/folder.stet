@@ -94,6 +94,16 @@ pub fn Folder.publish(self, window: Window) {
 
   claim before Folder.save_window(folder, saved) { folder == self and saved == window }
 
+  // The others only hear of an edge once it's on disk, and this playlist only reports what it
+  // heard.
+  claim before Edges.record(name, edge) {
+    name == @name and Folder.save_playlist(self, window) returned _ and window.ends_at(edge)
+  }
+
+  claim before Folder.save_playlist(_, _, others) {
+    last Edges.reports_for(@name) returned heard and others == heard
+  }
+
   // A save can take a while, so each step checks the folder again.
   @root.check_is_ours()
   @save_window(window)

@@ -29,6 +29,9 @@ claim never uses files except [
   exec.start,
 ]
 
+// They also cover all that's reported about a rendition.
+claim never uses Edges.record except [folder.Folder.publish]
+
 // And the supervisor's claims cover every call of `publish`, and every start of a segmenter.
 claim never uses folder.Folder.publish except [Supervisor.open, Supervisor.run]
 claim never uses segmenter.Segmenter.start except [Supervisor.run]

@@ -110,8 +110,8 @@ fn lines_of(window: Window, reports: [Report]) -> List<Text> {
     lines.push(part_line(window.parts[at]))
   }
 
-  lines.push(hint_line(window.next_part))
-  lines.append(reports.map(report => report_line(report)))
+  prove shows(lines, window.parts, window.segments)
+  lines.append(closing_lines(window.next_part, reports))
   lines
 }
 
@@ -134,7 +134,15 @@ fn header(window: Window) -> List<Text> {
 fn date_lines(date: Date?) -> List<Text> {
   claim shows(result, [], [])
 
-  if date is some(known) { ["#EXT-X-PROGRAM-DATE-TIME:{dates.text(known)}"] } else { [] }
+  if date is some(known) { [date_line(known)] } else { [] }
+}
+
+fn date_line(date: Date) -> Text {
+  claim names_no_file(result.bytes)
+
+  line = "#EXT-X-PROGRAM-DATE-TIME:{dates.text(date)}"
+  proof date_tag_names_no_file(line.bytes)
+  line
 }
 
 fn segment_lines(segment: Segment) -> List<Text> {
@@ -160,6 +168,19 @@ fn part_line(part: Part) -> Text {
   "#EXT-X-PART:DURATION={seconds(part.length)},URI=\"{uri}\"{independent}"
 }
 
+fn closing_lines(next_part: Number, reports: [Report]) -> List<Text> {
+  claim only_hints_at(result, next_part)
+
+  var lines: List<Text> = [hint_line(next_part)]
+  for report in reports {
+    invariant only_hints_at(lines, next_part)
+
+    lines.push(report_line(report))
+  }
+
+  lines
+}
+
 fn hint_line(number: Number) -> Text {
   claim not result.bytes.has('\n')
   claim hint_uri(result.bytes) == [uri_of(:part(number))]
@@ -169,6 +190,8 @@ fn hint_line(number: Number) -> Text {
 }
 
 fn report_line(report: Report) -> Text {
+  claim names_no_file(result.bytes)
+
   uri = "../{report.name}/{file_name}"
   last_part = if report.edge.part is some(position) { ",LAST-PART={position}" } else { "" }
   "#EXT-X-RENDITION-REPORT:URI=\"{uri}\",LAST-MSN={report.edge.segment}{last_part}"

@@ -13,9 +13,19 @@ pub type SavedEdges {
 pub fn SavedEdges.new(names: [Name]) -> SavedEdges { SavedEdges { names } }
 
 // Call this once a playlist with that edge has been saved.
-pub fn SavedEdges.record(edit self, name: Name, edge: LiveEdge) { @edges[name] = edge }
+pub fn SavedEdges.record(edit self, name: Name, edge: LiveEdge) {
+  claim every other: Name {
+    @edges.get(other) == if other == name { edge } else { (old @edges).get(other) }
+  }
+
+  @edges[name] = edge
+}
 
 pub fn SavedEdges.reports_for(self, own_name: Name) -> List<Report> {
+  claim every report in result {
+    report.name != own_name and @edges.get(report.name) == report.edge
+  }
+
   @names
     .filter(name => name != own_name)
     .filter_map(name => Report { name, edge: try @edges.get(name) })

@@ -227,6 +227,13 @@ fn Supervisor.publish_gap(edit self) -> Bool {
   }
 
   claim adds_only_what_was_read(@window, old @window) and follows_all_published(@window)
+  claim before Folder.publish(folder, window) {
+    folder == old @folder
+      and window.limits == old @settings.limits
+      and window.follows(old @window)
+      and adds_only_what_was_read(window, old @window)
+      and follows_all_published(window)
+  }
 
   first_gap = @window.next_segment
   @window.mark_gap(@settings.started, dates.now())

@@ -54,6 +54,22 @@ pub type Window {
   claim every i in 1..@parts.size { @parts[i - 1].number < @parts[i].number }
   claim every part in @parts { part.number < @next_part and part.segment <= @next_segment }
 
+  // With --switchable, all that's listed has a date, and without it nothing has.
+  claim every segment in @segments { (segment.date is not none) == @limits.is_switchable }
+  claim if @next_date is none {
+    not @limits.is_switchable or (@segments.is_empty() and @parts.is_empty())
+  } else {
+    @limits.is_switchable
+  }
+
+  // No segment begins before the previous one ends.
+  claim every i, segment in @segments {
+    next = if i + 1 < @segments.size { @segments[i + 1].date } else { @next_date }
+    if segment.date is some(begins) and next is some(next_begins) {
+      begins + segment.length <= next_begins
+    }
+  }
+
   // The limits bound a window's size, whatever a segmenter announces. Only the newest segments keep
   // their parts, and none gets more than one for each millisecond that it may last.
   claim every method {
@@ -67,7 +83,7 @@ pub type Window {
     }
   }
 
-  // No number is ever handed out again.
+  // No number is ever handed out again, and no date changes.
   claim every method { @follows(old self) }
 
 pub Window is Json { is_saved = true }
@@ -108,6 +124,10 @@ pub data LiveEdge { segment: Number, part: Number? }
 
 // Returns none if nothing is listed.
 pub fn Window.live_edge(self) -> LiveEdge? {
+  claim (result is none)
+    == (@segments.is_empty() and every part in @parts { part.segment != @next_segment })
+  claim if result is some(edge) { @ends_at(edge) }
+
   segment = if @has_open_parts() { @next_segment } else { try @segments.last()?.number }
   parts = @parts_of(segment).size
   LiveEdge { segment, part: if parts > 0 { parts - 1 } else { none } }
@@ -177,14 +197,25 @@ pub fn Window.add(edit self, announcement: Announcement, read_at: Date) {
 pub fn Window.mark_gap(edit self, started: Date, now: Date) {
   claim @ends_with_gap()
   claim if not @limits.is_switchable { @segments.last()?.number == old @next_segment }
+
+  // An outage's gaps reach the clock, and only pass it to cover a millisecond or the open parts.
+  spec began = old @next_date else started
+  claim if @limits.is_switchable {
+    every segment in @segments { segment.number != old @next_segment or segment.date == began }
+  }
+
+  claim if @limits.is_switchable {
+    @next_date is some(end) and end == max(now, began + max((old self).open_length(), 0.001))
+  }
+
   claim @next_segment > old @next_segment and @next_part > old @next_part
   claim every part in @parts { (old @parts).has(part) }
   claim every segment in @segments { segment.is_gap or (old @segments).has(segment) }
 
   if @limits.is_switchable {
-    began = @next_date else started
-    @next_date = began
-    @close_outage(max(now - began, max(@open_length(), shortest_outage)))
+    start = @next_date else started
+    @next_date = start
+    @close_outage(max(now - start, max(@open_length(), shortest_outage)))
   } else {
     @close_segments(1, @gap_length(), is_gap: true)
   }
@@ -198,6 +229,8 @@ fn Window.gap_length(self) -> Seconds { max(@open_length(), @limits.segment_targ
 
 // Lists an outage as gaps in a row. The last takes what's left once that would fit in a segment.
 fn Window.close_outage(edit self, length: Seconds) {
+  proved require @next_date is not none
+
   var left = length
   if left >= @limits.too_long() {
     first = @gap_length()
@@ -263,6 +296,9 @@ pub fn Window.skip_parts(edit self, on_disk: [Number]) {
 // Makes whole segments of this length, starting with the open one, and slides the window. A long
 // outage has millions, so those that it would slide past are only counted.
 fn Window.close_segments(edit self, count: Int, length: Seconds, is_gap: Bool) {
+  require count >= 1 and length >= 0
+  proved require @limits.is_switchable == (@next_date is not none)
+
   unlisted = max(count - @limits.capacity, 0)
   expired = max(@segments.size + count - unlisted - @limits.capacity, 0)
   @expired_gaps += @segments[..expired].count(segment => segment.is_gap)
@@ -282,8 +318,8 @@ fn Window.close_segments(edit self, count: Int, length: Seconds, is_gap: Bool) {
 }
 
 // Whether a player that has seen the earlier window can be shown this one: the hint hasn't moved
-// back, its segment has lost no parts, and whatever is new has a higher number than all that was
-// there.
+// back, its segment has lost no parts, whatever is new has a higher number than all that was
+// there, and any dates still stand.
 pub spec fn Window.follows(self, earlier: Window) -> Bool {
   @next_part >= earlier.next_part
     and @next_segment >= earlier.next_segment
@@ -292,6 +328,30 @@ pub spec fn Window.follows(self, earlier: Window) -> Bool {
     and every segment in @segments {
       earlier.segments.has(segment) or segment.number >= earlier.next_segment
     }
+    and (not @limits.is_switchable or @keeps_dates(earlier))
+}
+
+// Whether what was open or still to come in the earlier window begins no earlier than its whole
+// segments end, and exactly where it did if it already had a part, and so a date.
+spec fn Window.keeps_dates(self, earlier: Window) -> Bool {
+  earlier.allows_date(@next_segment, @next_date) and every segment in @segments {
+    segment.number < earlier.next_segment or earlier.allows_date(segment.number, segment.date)
+  }
+}
+
+spec fn Window.allows_date(self, segment: Int, date: Date?) -> Bool {
+  earliest = @next_date else return true
+  is_fixed = segment == @next_segment and any part in @parts { part.segment == segment }
+  date is some(given) and if is_fixed { given == earliest } else { given >= earliest }
+}
+
+// Whether that segment is the newest that's listed, and that part is its last.
+pub spec fn Window.ends_at(self, edge: LiveEdge) -> Bool {
+  parts = @parts.count(part => part.segment == edge.segment)
+  (@lists(:segment(edge.segment)) or parts > 0)
+    and every segment in @segments { segment.number <= edge.segment }
+    and every part in @parts { part.segment <= edge.segment }
+    and if edge.part is some(position) { position == parts - 1 } else { parts == 0 }
 }
 
 pub spec fn Window.ends_with_gap(self) -> Bool { @segments.last() is some(last) and last.is_gap }
