@@ -382,10 +382,6 @@ pub fn Window.has_expired(self, file: MediaFile) -> Bool {
 
   match file {
     :part(number) => number < (@parts.first()?.number else @next_part)
-    :segment(number) => {
-      spec position = number - @first_segment()
-      prove if 0 <= position < @segments.size { @segments[position].number == number }
-      number < @first_segment()
-    }
+    :segment(number) => number < @first_segment()
   }
 }

@@ -46,6 +46,4 @@ proof fn add_line_splits(text: [u8], line: [u8]) {
 
   spec before = text.parts('\n')
   claim (text + line + ['\n']).parts('\n') == before[..before.size - 1] + [line, []]
-
-  if text.size > 0 { parts_join(text[..text.size - 1], '\n', []) }
 }
