@@ -10,7 +10,7 @@
 3. A window never holds more than the configured number of whole segments.
 4. Within a rendition, part and segment numbers strictly increase, even across a restart.
 5. A segmenter that stalls is restarted, and the playlist shows a gap there.
-6. Trouble with one segmenter doesn't hold up the other renditions, however many lines it prints and however it ends them. Nor does a playlist that can't be saved. This doesn't cover a disk that hangs.
+6. Trouble with one segmenter doesn't hold up the other renditions, however many lines it prints and however it ends them. Nor does a playlist that can't be saved, once the packager has started. This doesn't cover a disk that hangs.
 7. What a segmenter prints on standard error is logged as the same lines, wherever the pauses fall in it, so long as the log keeps up.
 8. Nothing on standard error is ever taken for an announcement, or puts off a stall.
 9. A report never names a part or a segment before that rendition's playlist on disk has listed it.
