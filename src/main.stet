@@ -38,14 +38,14 @@ claim never uses segmenter.Segmenter.start except [Supervisor.run]
 
 // Gathers the parts from one segmenter per rendition into low-latency HLS playlists.
 data Options {
-  out: cli.File,  // where the playlists and media files go
-  segmenter: cli.Setting,  // run as PROGRAM NAME FOLDER FIRST_SEGMENT FIRST_PART
-  renditions: Renditions,  // a rendition and its peak bits per second
-  window: Capacity = 6,  // how many whole segments a playlist lists
-  part_target: PartTarget = 1s,  // the length of the longest part
+  out: cli.File,                       // where the playlists and media files go
+  segmenter: cli.Setting,              // run as PROGRAM NAME FOLDER FIRST_SEGMENT FIRST_PART
+  renditions: Renditions,              // a rendition and its peak bits per second
+  window: Capacity = 6,                // how many whole segments a playlist lists
+  part_target: PartTarget = 1s,        // the length of the longest part
   segment_target: SegmentTarget = 4s,  // the length of the longest segment
-  stall_after: Duration = 5s,  // restart a segmenter that announces nothing for this long
-  switchable: Bool,  // let players switch between renditions, even after an outage
+  stall_after: Duration = 5s,          // restart a segmenter that announces nothing for this long
+  switchable: Bool,                    // let players switch renditions after an outage
 }
   where part_target <= segment_target, "--part-target is longer than --segment-target",
     part_target < stall_after, "--stall-after has to be longer than --part-target"
@@ -79,8 +79,8 @@ fn Options.settings(self, started: Date) -> Settings {
     is_switchable: @switchable,
   }
 
-  // Each restart adds at least one gap. At this pace, a segmenter that keeps failing
-  // moves the window no faster than one that works.
+  // Each restart adds at least one gap. At this pace, a segmenter that keeps failing moves the
+  // window no faster than one that works.
   Settings {
     program: @segmenter,
     limits,
