@@ -1,8 +1,7 @@
 # Notes
 
 ## Open questions
-1. With `--switchable`, does the first of four or more gaps keep its parts? For now it doesn't, since only the newest three whole segments list theirs.
-2. When another window size or target drops the open segment's parts, is the outage still at least as long as they were? For now it is if they had a date, since players have seen that time taken. It isn't when the option is being turned on, which would put that rendition's dates ahead of the others'.
+1. May `--max-bytes` remove a gap from the very playlist that would first list it? The ticket says that a gap goes in its turn, but by rule 5 a playlist has to show it. For now the newest gap stays until something is listed after it, even if its parts keep the use over the cap. That's so whatever caused the gap, since every restart comes after one, and a run's first gap may stand for a stall that the last run never got to list.
 
 ## Rules that must always hold
 1. A playlist never lists a part or a segment that its segmenter hasn't announced as finished.
@@ -15,6 +14,8 @@
 8. Nothing on standard error is ever taken for an announcement, or puts off a stall.
 9. A report never names a part or a segment before that rendition's playlist on disk has listed it.
 10. While `--switchable` stays on, a segment's date never changes, and no segment begins before the previous one ends, whatever the clock does.
+11. Nothing goes early unless its own rendition is over the cap, and then the oldest goes first.
+12. A rendition that has never been over the cap lists exactly what it would without `--max-bytes`.
 
 ## Other rules
 - A segmenter is also restarted, after a gap, if it exits with any code, or if an announcement is garbled, out of order, over a target or of a segment with no parts. Nothing that it prints from then on is used. A line such as `segment muxer ready` on standard output is a garbled announcement.
@@ -44,8 +45,17 @@ With `--switchable`:
 - Each segmenter's first segment begins at the clock time when its first part is read, less that part's length, or at the end of the previous segment if that's later. Each later one begins exactly where the one before ends.
 - The clock is read in whole milliseconds. Lengths add up exactly, and only the printed date is rounded, down to a millisecond.
 - Dates run from the year 0 to 9999, which is all that a playlist can print. A window with any other counts as one that can't be saved.
-- An outage begins where the open segment does, or at the end of the previous segment if the open one has no part, or at this run's start if nothing has a date yet. It ends once the segmenter is gone, or as the next run starts. It lasts at least 1 ms, and at least as long as the open segment's parts. The wait for a restart or for a failed save comes after it, so the next date may be later than its end.
-- An outage is listed as gaps in a row. While what's left is at least the segment target plus half a second, the next gap is as long as it would be without the option. The last takes the rest. Each is a gap like any other, and the first keeps the announced parts. Part numbers skip once for the whole outage.
+- An outage begins where the open segment does, or at the end of the previous segment if the open one has no part, or at this run's start if nothing has a date yet. It ends once the segmenter is gone, or as the next run starts. It lasts at least 1 ms, and at least as long as the open segment's parts. That holds even if another window size or target drops those parts, but not when the option is being turned on. The wait for a restart or for a failed save comes after it, so the next date may be later than its end.
+- An outage is listed as gaps in a row. While what's left is at least the segment target plus half a second, the next gap is as long as it would be without the option. The last takes the rest. Each is a gap like any other, and the first keeps the announced parts, unless there are four or more. Part numbers skip once for the whole outage.
 - An outage's gaps are published together, before the restart. The log has one `gap` record, with the first one's `segment`, and their count as `gaps`. Gaps that wouldn't fit in the window are only counted, so they take no time.
 - After its hint, a playlist reports on each other rendition of this run, in the command line's order. `LAST-MSN` is its newest listed segment, which may be a gap, or the open one if that has a part. `LAST-PART` is the position of that segment's last part, from 0, and is left out if it has none.
 - A report describes the other's latest successful save, as of when the save of this playlist.m3u8 begins. No playlist is saved merely because another changed. There's no report on a rendition that lists nothing, or that hasn't been saved yet in this run.
+
+With `--max-bytes N`:
+- A rendition's use is the total size of the files in its folder with names like part-7.ts and segment-2.ts, whether or not they've been announced. A link or a folder with such a name counts for nothing.
+- The use is checked for each new playlist, including a run's first, and leaves out the files that expire with that playlist anyway.
+- While the use is over N, the oldest whole segment goes, with its parts, just as if the window had slid past it. It never comes back. A gap goes in its turn, even if that frees nothing.
+- The open segment's parts and any later files can't go, and nor can the newest gap until something is listed after it. So the use can stay over N, and a playlist can have no whole segment. That never restarts a segmenter.
+- Each check that makes something go logs one `trimmed` record, with how many `segments` went, and the use afterwards as `bytes`. It's logged before the playlist is saved. If that fails, the segments still never come back, and their files go once a save works.
+- If a folder can't be measured, that's logged, and the playlist is saved without a check.
+- The cap isn't saved. The next run may have another, or none, and keeps the window.
