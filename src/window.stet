@@ -137,10 +137,8 @@ fn Window.has_open_parts(self) -> Bool { @parts.any(part => part.segment == @nex
 
 fn Window.open_length(self) -> Seconds { @parts_of(@next_segment).sum(part => part.length) }
 
-// Whether the current segmenter has had nothing listed. Each but a stream's first follows a gap.
-fn Window.awaits_first_part(self) -> Bool {
-  (@segments.last()?.is_gap else true) and not @has_open_parts()
-}
+// Whether the newest thing that's listed is a gap.
+fn Window.is_at_gap(self) -> Bool { @segments.last()?.is_gap == true and not @has_open_parts() }
 
 // Lists what a segmenter has announced, or fails with a Refusal and changes nothing.
 pub fn Window.add(edit self, announcement: Announcement, read_at: Date) {
@@ -175,7 +173,9 @@ pub fn Window.add(edit self, announcement: Announcement, read_at: Date) {
       if not (0 < length <= @limits.part_target) { fail Refusal.bad_part_length }
       if @open_length() + length >= @limits.too_long() { fail Refusal.long_segment }
       if @parts_of(@next_segment).size >= @limits.max_parts() { fail Refusal.too_many_parts }
-      if @limits.is_switchable and @awaits_first_part() {
+
+      // The clock dates each segmenter's first part. Each but a stream's first follows a gap.
+      if @limits.is_switchable and (@next_date is none or @is_at_gap()) {
         began = read_at - length
         @next_date = max(began, @next_date else began)
       }
@@ -293,6 +293,26 @@ pub fn Window.skip_parts(edit self, on_disk: [Number]) {
   }
 }
 
+// How many whole segments can go before the window slides past them. The newest gap stays until
+// something is listed after it, or no playlist would show that its segmenter was restarted.
+pub fn Window.spare_segments(self) -> Int {
+  @segments.size - if @is_at_gap() { 1 } else { 0 }
+}
+
+// Slides the window past its oldest segments early.
+pub fn Window.drop_oldest(edit self, count: Int) {
+  require 0 <= count <= @spare_segments()
+
+  @expire_segments(count)
+  first = @first_segment()
+  @parts.retain(part => part.segment >= first)
+}
+
+fn Window.expire_segments(edit self, count: Int) {
+  @expired_gaps += @segments[..count].count(segment => segment.is_gap)
+  @segments.remove_range(0, count)
+}
+
 // Makes whole segments of this length, starting with the open one, and slides the window. A long
 // outage has millions, so those that it would slide past are only counted.
 fn Window.close_segments(edit self, count: Int, length: Seconds, is_gap: Bool) {
@@ -300,10 +320,8 @@ fn Window.close_segments(edit self, count: Int, length: Seconds, is_gap: Bool) {
   proved require @limits.is_switchable == (@next_date is not none)
 
   unlisted = max(count - @limits.capacity, 0)
-  expired = max(@segments.size + count - unlisted - @limits.capacity, 0)
-  @expired_gaps += @segments[..expired].count(segment => segment.is_gap)
+  @expire_segments(max(@segments.size + count - unlisted - @limits.capacity, 0))
   if is_gap { @expired_gaps += unlisted }
-  @segments.remove_range(0, expired)
 
   for i in unlisted..count {
     date = @next_date.map(first => first + length * i)

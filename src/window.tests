@@ -73,7 +73,25 @@ test "resuming with other limits keeps only the numbering" {
   expect window.parts == [] and window.next_part == 6 and window.expired_gaps == 1
 }
 
-type Step = part | segment | gap
+test "the oldest segments can go early, with their parts, and a gap among them is counted" {
+  var window = window_after(["part 0 0.5"], capacity: 6)
+  add_gap(edit window)
+  add_segments(edit window, 2)
+  window.drop_oldest(2)
+  expect window.segments == [Segment { number: 2, length: 1 }] and window.expired_gaps == 1
+  expect window.parts.map(part => part.number) == [4, 5]
+}
+
+test "the newest gap can't go early until something is listed after it" {
+  var window = window_after(["part 0 0.5", "segment 0"], capacity: 6)
+  expect window.spare_segments() == 1
+  for _ in 0..2 { add_gap(edit window) }
+  expect window.spare_segments() == 2
+  tell(edit window, "part 3 0.5")
+  expect window.spare_segments() == 3
+}
+
+type Step = part | segment | gap | drop_oldest
 type SmallCapacity = Int where 1 <= it <= 5
 
 // The model keeps the whole stream, as a list of segments whose last is open.
@@ -81,6 +99,7 @@ data ModelSegment { parts: List<Int> = [], is_gap: Bool = false }
 
 test "the window is the end of the whole stream" (capacity: SmallCapacity, steps: List<Step>) {
   var window = window_after([], capacity), stream: List<ModelSegment> = [ModelSegment {}], hint = 0
+  var first = 0
   for step in steps {
     open = stream.size - 1
     match step {
@@ -103,10 +122,14 @@ test "the window is the end of the whole stream" (capacity: SmallCapacity, steps
         stream.push(ModelSegment {})
         hint += 1
       }
+      :drop_oldest => if window.spare_segments() > 0 {
+        window.drop_oldest(1)
+        first += 1
+      }
     }
 
     whole = stream[..stream.size - 1]
-    first = max(whole.size - capacity, 0)
+    first = max(whole.size - capacity, first)
     expect window.first_segment() == first and window.next_part == hint
     expect window.segments.map(each => each.is_gap) == whole[first..].map(each => each.is_gap)
     expect window.expired_gaps == whole[..first].count(each => each.is_gap)
@@ -127,6 +150,14 @@ test "later segments follow on exactly, whenever their parts are read" {
 
   expect window.segments.map(segment => segment.date) == [noon - 0.333333, noon]
   expect window.next_date == noon + 1.000001
+}
+
+test "a segment follows on from the one before, even if that has gone early" {
+  var window = Window.new(switchable)
+  for line in ["part 0 1", "segment 0"] { tell(edit window, line) }
+  window.drop_oldest(1)
+  tell(edit window, "part 1 1", noon + 100)
+  expect window.next_date == noon
 }
 
 test "a first part that's refused dates nothing" {
@@ -204,6 +235,7 @@ type DatedStep =
   | part(PartMicros)
   | segment
   | outage
+  | drop_spare
   | next_run(SmallCapacity, Target)
   | clock(ClockChange)
 
@@ -279,6 +311,10 @@ test "dates and gaps match the model, whatever the clock does" (steps: List<Date
       :outage => {
         window.mark_gap(model.started, now)
         model.add_outage(now, drops_parts: false)
+      }
+      :drop_spare => {
+        model.first_listed += window.spare_segments()
+        window.drop_oldest(window.spare_segments())
       }
       :next_run(capacity, seconds) => {
         limits = Limits {
