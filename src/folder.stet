@@ -97,7 +97,9 @@ pub fn Folder.publish(self, window: Window) {
   // The others only hear of an edge once it's on disk, and this playlist only reports what it
   // heard.
   claim before Edges.record(name, edge) {
-    name == @name and Folder.save_playlist(self, window) returned _ and window.ends_at(edge)
+    name == @name
+      and Folder.save_playlist(self, window) returned _
+      and if edge is some(listed) { window.ends_at(listed) } else { window.segments.is_empty() }
   }
 
   claim before Folder.save_playlist(_, _, others) {
@@ -110,7 +112,7 @@ pub fn Folder.publish(self, window: Window) {
   @root.check_is_ours()
   @save_playlist(window, Edges.reports_for(@name))
   @root.check_is_ours()
-  if window.limits.is_switchable and window.live_edge() is some(edge) { Edges.record(@name, edge) }
+  if window.limits.is_switchable { Edges.record(@name, window.live_edge()) }
   for file in @media_files() {
     if window.has_expired(file) { @remove(file) }
   }

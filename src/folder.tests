@@ -1,5 +1,6 @@
 import system { FakeDisk, FakeLog }
 import ./samples { add_segments, tell, window_after }
+import ./window { Limits }
 
 with Fs, Disk, FileInfo, FileControl = FakeDisk.new(),
   Log = FakeLog.new(),
@@ -66,4 +67,17 @@ test "a file that can't be removed is logged, and the rest still go" {
   folder.publish(window)
   expect media_names() == ["segment-0.ts"]
   expect Log.lines.any(line => line.contains("can't remove an expired file"))
+}
+
+test "a rendition that no longer lists anything is no longer reported" {
+  folder = folder_with([])
+  var window =
+    Window.new(Limits { capacity: 2, part_target: 1, segment_target: 2, is_switchable: true })
+  add_segments(edit window, 1)
+  folder.publish(window)
+  expect Edges.reports_for("sd").size == 1
+
+  window.drop_oldest(1)
+  folder.publish(window)
+  expect Edges.reports_for("sd").is_empty()
 }

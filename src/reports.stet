@@ -12,13 +12,13 @@ pub type SavedEdges {
 
 pub fn SavedEdges.new(names: [Name]) -> SavedEdges { SavedEdges { names } }
 
-// Call this once a playlist with that edge has been saved.
-pub fn SavedEdges.record(edit self, name: Name, edge: LiveEdge) {
+// Call this once a playlist with that edge has been saved. One that lists nothing has none.
+pub fn SavedEdges.record(edit self, name: Name, edge: LiveEdge?) {
   claim every other: Name {
     @edges.get(other) == if other == name { edge } else { (old @edges).get(other) }
   }
 
-  @edges[name] = edge
+  if edge is some(listed) { @edges[name] = listed } else { @edges.swap_remove(name) }
 }
 
 pub fn SavedEdges.reports_for(self, own_name: Name) -> List<Report> {
