@@ -18,7 +18,7 @@ pub fn trim(edit window: Window, files: [StoredFile], cap: Cap) -> Trimmed? {
   var too_few = 0, count = window.spare_segments()
   while count - too_few > 1 {
     middle = too_few + (count - too_few) / 2
-    if use_of(without_oldest(window, middle), files) <= cap {
+    if use_of(without_oldest(copy window, middle), files) <= cap {
       count = middle
     } else {
       too_few = middle

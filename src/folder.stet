@@ -1,8 +1,10 @@
 // A rendition's folder, where the segmenter writes media files and the packager writes the
 // playlist.
+import file_details
 import io
 import json
 import logging
+import ./cap { StoredFile }
 import ./media { MediaFile }
 import ./playlist { Name, Rendition, Report }
 import ./reports { Edges }
@@ -144,6 +146,18 @@ fn Folder.save_playlist(self, window: Window, others: [Report]) {
 // These include files that a segmenter wrote and never announced.
 pub fn Folder.media_files(self) -> List<MediaFile> {
   io.list_names(@path).filter_map(name => MediaFile.of_name(name))
+}
+
+// The media files with their sizes. A link or a folder isn't one, whatever its name.
+pub fn Folder.measure(self) -> List<StoredFile> {
+  files = @media_files().filter_map(file => {
+    details = try file_details.metadata(@file(file.name()), follow: false)
+    if details.kind is :file { StoredFile { file, bytes: details.size } } else { none }
+  })
+
+  // Otherwise those may be another packager's files.
+  @root.check_is_ours()
+  files
 }
 
 // A file that stays does players no harm, and the next publish tries it again.

@@ -8,6 +8,7 @@ import logging
 import sockets
 import tasks
 import unix { Stderr }
+import ./cap { Cap }
 import ./dates { Date }
 import ./folder
 import ./log_writer { Pending }
@@ -46,6 +47,7 @@ data Options {
   segment_target: SegmentTarget = 4s,  // the length of the longest segment
   stall_after: Duration = 5s,          // restart a segmenter that announces nothing for this long
   switchable: Bool,                    // let players switch renditions after an outage
+  max_bytes: Cap?,                     // cap each rendition's media files at this many bytes
 }
   where part_target <= segment_target, "--part-target is longer than --segment-target",
     part_target < stall_after, "--stall-after has to be longer than --part-target"
@@ -54,6 +56,7 @@ Options is cli.Cli {
   out as "--out FOLDER"
   segmenter as "--segmenter PROGRAM"
   renditions as "-r --rendition NAME=BANDWIDTH"
+  max_bytes as "--max-bytes N"
 }
 
 type Renditions = List<(Name, BitsPerSecond)>
@@ -84,6 +87,7 @@ fn Options.settings(self, started: Date) -> Settings {
   Settings {
     program: @segmenter,
     limits,
+    max_bytes: @max_bytes,
     stall_after: @stall_after,
     restart_interval: @segment_target,
     started,

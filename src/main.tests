@@ -797,7 +797,7 @@ test "a wrong command line starts nothing" {
   expect run_for(1s, options) == 2 and Exec.calls.is_empty()
 }
 
-// The rest are about --switchable. Their clock starts at noon, and the packager's work takes no
+// The next are about --switchable. Their clock starts at noon, and the packager's work takes no
 // time.
 fn clock_at_noon() -> FakeClock { FakeClock { ms: noon.units / 1000 } }
 
@@ -1112,4 +1112,179 @@ test "there's no report on what an earlier run saved" with Clock = clock_at_noon
   // The first playlists are saved in order. A gap's parts count as its own.
   expect reports_in("a").is_empty()
   expect reports_in("b") == [`"../a/playlist.m3u8",LAST-MSN=0,LAST-PART=0`]
+}
+
+// The rest are about --max-bytes.
+
+// The announcements of this many segments, each of four parts that last a second.
+fn announcements(segments: Int, first_segment: Int = 0, first_part: Int = 0) -> List<Text> {
+  var lines = List<Text>()
+  for i in 0..segments {
+    for j in 0..4 { lines.push("part {first_part + 4 * i + j} 1") }
+    lines.push("segment {first_segment + i}")
+  }
+
+  lines
+}
+
+// Has the rendition's next segmenter announce these at 0.5 s, 1.5 s and so on.
+fn script_lines(lines: [Text], name: Str = "hd") {
+  script(
+    lines.flat_map(line => [ScriptStep.sleep(500ms), :stdout("{line}\n"), :sleep(500ms)]),
+    name,
+  )
+}
+
+fn put_file(path: Str, bytes: Size) { Fs.files["live/{path}"] = List.filled(bytes, u8(0)) }
+
+// How things stood just after an announcement.
+data Seen { playlist: Text, listing: Text, on_disk: List<Text>, trims: List<Text> }
+
+fn look(name: Str = "hd") -> Seen {
+  Seen {
+    playlist: playlist_of(name),
+    listing: listing(name),
+    on_disk: io.list_names("live/{name}").filter(file => file.ends_with(".ts")),
+    trims: logged("trimmed"),
+  }
+}
+
+fn Seen.sequences(self) -> List<Text> {
+  @playlist.lines().filter_map(line => copy line.cut_text("-SEQUENCE:").1)
+}
+
+// Writes each file just before `script_lines` announces it, and looks just after.
+fn write_and_watch(lines: [Text], name: Str = "hd", part_bytes: Size = 100) -> Map<Text, Seen> {
+  var seen = Map<Text, Seen>()
+  for line in lines {
+    [kind, number, ..] = line.words().list() else panic("that's an announcement")
+    _ = tasks.sleep(250ms)
+    put_file("{name}/{kind}-{number}.ts", if kind == "part" { part_bytes } else { part_bytes * 4 })
+    _ = tasks.sleep(500ms)
+    seen["{kind} {number}"] = look(name)
+    _ = tasks.sleep(250ms)
+  }
+
+  seen
+}
+
+// Runs the packager until hd's segmenter has written and announced these.
+fn run_through(lines: [Text], options: Str) -> Map<Text, Seen> {
+  script_lines(lines)
+  tasks.all(
+    () => write_and_watch(lines),
+    () => run_with_defaults(1s * lines.size, "-r hd=1 {options}"),
+  ).0
+}
+
+// The playlists that these lead to without the option. It leaves no folder behind.
+fn uncapped_playlists(lines: [Text]) -> List<Text> {
+  seen = run_through(lines, "")
+  io.remove_tree("live")
+  playlists_in(seen)
+}
+
+fn playlists_in(seen: Map<Text, Seen>) -> List<Text> { seen.map((_, each) => copy each.playlist) }
+
+// The names of these parts, as a listing has them.
+fn parts(first: Int, last: Int) -> Text {
+  List.filled_by(last - first + 1, i => "part-{first + i}.ts").join(" ")
+}
+
+fn trim_record(segments: Int, bytes: Int, name: Str = "hd") -> Text {
+  ",\"segments\":{segments},\"bytes\":{bytes},\"rendition\":\"{name}\"}"
+}
+
+test "a use that only reaches the cap changes nothing" {
+  uncapped = uncapped_playlists(announcements(10))
+  expect playlists_in(run_through(announcements(10), "--max-bytes 4000")) == uncapped
+  expect logged("trimmed").is_empty()
+}
+
+test "one byte over the cap is enough" {
+  seen = run_through(announcements(7), "--max-bytes 3999")
+  expect seen["part 26"].trims.is_empty() and seen["part 27"].trims == [trim_record(1, 3600)]
+}
+
+test "a part that passes the cap makes the oldest segment go" {
+  seen = run_through(announcements(5)[..21], "--max-bytes 2800")
+  expect seen["segment 3"].sequences() == ["0", "0"] and seen["segment 3"].trims.is_empty()
+
+  last = seen["part 16"]
+  expect last.sequences() == ["1", "0"] and not last.on_disk.has("segment-0.ts")
+  expect last.listing
+    == "{parts(4, 7)} segment-1.ts {parts(8, 11)} segment-2.ts {parts(12, 15)} segment-3.ts {parts(16, 17)}"
+  expect last.trims == [trim_record(1, 2500)]
+}
+
+test "a segment goes with its parts, and the rest keep their dates" with Clock = clock_at_noon() {
+  option = each("", "--switchable")
+  seen = run_through(announcements(3), "--max-bytes 2000 {option}")
+  expect seen["part 11"].on_disk.size == 14 and seen["part 11"].trims.is_empty()
+
+  last = seen["segment 2"]
+  kept = "{parts(4, 7)} segment-1.ts {parts(8, 11)} segment-2.ts"
+  expect last.sequences() == ["1", "0"] and last.listing == "{kept} part-12.ts"
+  expect last.on_disk == kept.words().map(file => copy file).sorted()
+  expect last.trims == [trim_record(1, 1600)]
+  if option != "" {
+    expect times_of_day() == ["12:00:03.500Z", "12:00:07.500Z"]
+    expect times_of_day().all(time => seen["part 11"].playlist.contains(time))
+  }
+}
+
+test "a gap goes in its turn, though that frees nothing" {
+  lines = announcements(3, first_segment: 1, first_part: 1)[..11]
+  Exec.register_once("cut", Script {})
+  script_lines(lines)
+  (seen, _) = tasks.all(
+    () => {
+      _ = tasks.sleep(4s)
+      write_and_watch(lines)
+    },
+    () => run_with_defaults(15s, "-r hd=1 --max-bytes 1600"),
+  )
+
+  expect seen["segment 2"].listing.starts_with("gap.ts") and seen["segment 2"].trims.is_empty()
+
+  last = seen["part 9"]
+  expect last.sequences() == ["2", "1"] and last.trims == [trim_record(2, 900)]
+  expect last.listing == "{parts(5, 8)} segment-2.ts {parts(9, 10)}"
+}
+
+test "the next run may have another cap or none, and what went never comes back" {
+  _ = run_through(announcements(6), "")
+
+  script([])
+  run_with_defaults(1s, "-r hd=1 --max-bytes 2000")
+  expect look().sequences() == ["3", "0"] and logged("trimmed") == [trim_record(2, 2000)]
+  expect listing()
+    == "segment-3.ts {parts(16, 19)} segment-4.ts {parts(20, 23)} segment-5.ts gap.ts part-25.ts"
+  expect starts() == ["0 0", "7 25"]
+
+  script([])
+  run_with_defaults(1s, "-r hd=1")
+  expect look().sequences() == ["3", "0"]
+  expect listing()
+    == "segment-3.ts segment-4.ts {parts(20, 23)} segment-5.ts gap.ts gap.ts part-26.ts"
+}
+
+test "each rendition has the cap to itself, and other files neither count nor go" {
+  uncapped = uncapped_playlists(announcements(10))
+  for name in ["notes.txt", "part.tmp"] { put_file("b/{name}", 1_000_000) }
+  for name in ["a", "b"] { script_lines(announcements(10), name) }
+  (a, b, _) = tasks.all(
+    () => write_and_watch(announcements(10), "a"),
+    () => write_and_watch(announcements(10), "b", part_bytes: 10),
+    () => run_with_defaults(50s, "-r a=1 -r b=1 --max-bytes 2000"),
+  )
+
+  expect a["segment 2"].trims == [trim_record(1, 1600, "a")]
+  expect playlists_in(b) == uncapped and logged("trimmed").all(record => record.ends_with(`"a"}`))
+  expect io.exists("live/b/notes.txt") and io.exists("live/b/part.tmp")
+}
+
+test "a cap has to be a whole number from 1 up" {
+  cap = each("0", "-5", "1.5", "2MB", "1e3", "")
+  expect run_for(1s, "-r hd=1 --max-bytes {cap}") == 2 and Exec.calls.is_empty()
 }

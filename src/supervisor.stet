@@ -4,6 +4,7 @@ import cli
 import exec
 import logging
 import tasks
+import ./cap { Cap }
 import ./dates { Date }
 import ./folder { Folder }
 import ./media { Announcement }
@@ -15,6 +16,7 @@ import ./window { Limits, Window }
 pub data Settings {
   program: cli.Setting,
   limits: Limits,
+  max_bytes: Cap?,             // not one of the limits, since changing those clears the window
   stall_after: Duration,       // the longest that a segmenter may go without an announcement
   restart_interval: Duration,  // the shortest time from one start to the next
   started: Date,               // when the packager started
@@ -165,6 +167,8 @@ fn Supervisor.follow(edit self, edit process: Segmenter) {
     }
 
     if has_announced {
+      @apply_cap()
+
       // Nothing can expire until a playlist is saved, so a segmenter that ran on would fill the
       // disk.
       @folder.publish(@window) catch e { return log_failure("can't publish", "{e}") }
@@ -258,7 +262,18 @@ fn Supervisor.publish_between_segmenters(edit self) {
   on_disk =
     @folder.media_files().filter_map(file => if file is :part(number) { number } else { none })
   @window.skip_parts(on_disk)
+  @apply_cap()
   @folder.publish(@window)
+}
+
+// Call this just before each publish, which removes the files of whatever goes. It never fails,
+// since the cap mustn't cause a restart.
+fn Supervisor.apply_cap(edit self) {
+  max_bytes = @settings.max_bytes else return
+  with Log = log_fields(@name) {
+    files = @folder.measure() catch e { return log_failure("can't measure the folder", "{e}") }
+    if cap.trim(edit @window, files, max_bytes) is some(trimmed) { log_trimmed(trimmed) }
+  }
 }
 
 fn log_fields(name: Name) -> logging.ExtraFields {
@@ -270,6 +285,12 @@ fn log_gap(first: Int, window: Window) {
   var numbers: List<(LogLine, Int)> = [("segment", first)]
   if window.limits.is_switchable { numbers.push(("gaps", window.next_segment - first)) }
   logging.log(:warn, "gap", numbers: numbers)
+}
+
+fn log_trimmed(trimmed: cap.Trimmed) {
+  // The log's numbers end at 8 EiB, which only sparse files can pass.
+  bytes = Int.of(trimmed.bytes_left) else Int.max_value()
+  logging.log(:info, "trimmed", numbers: [("segments", trimmed.segments), ("bytes", bytes)])
 }
 
 fn log_failure(message: LogLine, error: LogLine) {
