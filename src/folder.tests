@@ -81,3 +81,18 @@ test "a rendition that no longer lists anything is no longer reported" {
   folder.publish(window)
   expect Edges.reports_for("sd").is_empty()
 }
+
+test "only real files with a media file's name are measured" {
+  folder = folder_with(["part-1.ts", "part-01.ts", "part.tmp", "poster.ts"])
+  Fs.files["live/hd/segment-0.ts/inside"] = [1]
+  file_details.make_symlink("poster.ts", "live/hd/segment-1.ts")
+  file_details.make_symlink("segment-2.ts", "live/hd/segment-2.ts")
+  expect folder.measure() == [StoredFile { file: :part(1), bytes: 5 }]
+}
+
+test "the files in a folder that has taken the place of --out aren't measured" {
+  folder = folder_with([])
+  io.rename("live", "yesterday")
+  Fs.files["live/hd/part-0.ts"] = [1]
+  expect folder.measure() fails root.Replaced {}
+}

@@ -1288,3 +1288,69 @@ test "a cap has to be a whole number from 1 up" {
   cap = each("0", "-5", "1.5", "2MB", "1e3", "")
   expect run_for(1s, "-r hd=1 --max-bytes {cap}") == 2 and Exec.calls.is_empty()
 }
+
+test "a cap that can't be met spares the hinted segment, and restarts nothing" {
+  seen = run_through(announcements(2), "--max-bytes 1")
+  expect seen["part 3"].listing == parts(0, 4) and seen["part 3"].on_disk.size == 4
+  expect seen["segment 0"].listing == "part-4.ts" and seen["segment 0"].on_disk.is_empty()
+  expect logged("trimmed") == [trim_record(1, 0), trim_record(1, 0)] and starts() == ["0 0"]
+}
+
+test "a stall shows as a gap, however low the cap is" with Clock = clock_at_noon() {
+  script_lines(["part 0 1"])
+  script([:sleep(1s), :stdout("part 2 1\n")])
+  is_switchable = each(false, true)
+  _ = tasks.all(
+    () => {
+      _ = write_and_watch(["part 0 1"])
+      _ = tasks.sleep(5s)
+
+      // With --switchable, the outage is two gaps, and the one that has the part can go.
+      expect listing()
+        == if is_switchable { "gap.ts part-2.ts" } else { "part-0.ts gap.ts part-2.ts" }
+      put_file("hd/part-2.ts", 100)
+    },
+    () => run_with_defaults(
+      7s,
+      "-r hd=1 --max-bytes 1 {if is_switchable { "--switchable" } else { "" }}",
+    ),
+  )
+
+  expect look().sequences() == if is_switchable { ["2", "2"] } else { ["1", "1"] }
+  expect listing() == parts(2, 3) and look().on_disk == ["part-2.ts"]
+}
+
+test "a run's first playlist keeps its gap, however low the cap is" {
+  _ = run_through(announcements(2), "")
+  script([])
+  run_with_defaults(1s, "-r hd=1 --max-bytes 1")
+  expect listing() == "gap.ts part-9.ts" and logged("trimmed") == [trim_record(2, 0)]
+}
+
+test "what goes while a playlist can't be saved is logged once, and its files wait for a save" {
+  script_lines(announcements(3))
+  script([])
+  _ = tasks.all(
+    () => {
+      before = write_and_watch(announcements(3)[..14])["part 11"]
+      Fs.denied = [each("live/hd/playlist.m3u8", "live/hd/window.json")]
+      put_file("hd/segment-2.ts", 400)
+      _ = tasks.sleep(5s)
+      Fs.denied = []
+      expect playlist_of() == before.playlist
+        and before.on_disk.all(file => look().on_disk.has(file))
+    },
+    () => run_with_defaults(20s, "-r hd=1 --max-bytes 2000"),
+  )
+
+  expect look().sequences() == ["1", "0"] and not look().on_disk.has("segment-0.ts")
+  expect logged("trimmed") == [trim_record(1, 1600)]
+}
+
+test "a folder that can't be measured is logged, and its playlists are as without the option" {
+  uncapped = uncapped_playlists(announcements(1))
+  put_file("hd/segment-99.ts", 1)
+  Fs.denied = ["live/hd/segment-99.ts"]
+  expect playlists_in(run_through(announcements(1), "--max-bytes 4000")) == uncapped
+  expect logged("can't measure the folder").size == 6 and starts() == ["0 0", "0 0"]
+}

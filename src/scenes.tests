@@ -37,7 +37,14 @@ fn write_segments() {
   for unannounced in part..part + 2 { io.save("{folder}/part-{unannounced}.ts", "half") }
 }
 
-type Player { name: Text, hinted_part: Int = 0, hinted_segment: Int = 0, gaps: Set<Int> = Set() }
+type Player {
+  name: Text,
+  window: Int = 1,
+  first_segment: Int = 0,
+  hinted_part: Int = 0,
+  hinted_segment: Int = 0,
+  gaps: Set<Int> = Set(),
+}
 
 fn number_after(prefix: Str, text: Str) -> Int {
   rest = text.cut_text(prefix).1 else panic("the playlist has no {prefix}")
@@ -65,7 +72,7 @@ fn Player.poll(edit self, is_packager_running: Bool) {
     }
   }
 
-  expect next_segment - first_segment <= 1
+  expect next_segment - first_segment <= @window
 
   // A power failure can undo a save that was visible and not yet synced, which no program can
   // prevent. The older playlist has to be sound, and the next run has to get ahead of the newer
@@ -73,6 +80,8 @@ fn Player.poll(edit self, is_packager_running: Bool) {
   if not is_packager_running { return }
   hinted_part = number_after(`TYPE=PART,URI="part-`, text)
   expect hinted_part >= @hinted_part and next_segment >= @hinted_segment
+  expect first_segment >= @first_segment
+  @first_segment = first_segment
   @hinted_part = hinted_part
   @hinted_segment = next_segment
 }
@@ -183,5 +192,33 @@ test "dates and reports can be relied on through crashes, a failing disk and a c
     second.signal(:term)
     expect second.wait_for_exit(2s) == 143
     expect player.dates.size >= before.0 + 12 and player.reports > before.1
+  })
+}
+
+test "a cap keeps the rules through crashes and a failing disk, and what went never comes back"
+    with scenarios {
+  set_time_limit(120s)
+  scenarios.run(main.main, autostart: false, other_programs: segmenter, () => {
+    // A segment and its part take 18 bytes, so the cap only has room for one.
+    capped = "{command.replace("--window 1", "--window 4")} --max-bytes 20"
+    var players = ["hd", "sd"].map(name => Player { name, window: 4 })
+    first = simulate(() => {
+      packager = start_command(capped)
+      watch(edit players, packager, 3s)
+      packager
+    })
+
+    first.signal(:kill)
+    watch(edit players, first, 100ms)
+    before = players.map(player => (player.hinted_segment, player.gaps.size))
+
+    second = start_command(capped)
+    watch(edit players, second, 3s)
+    second.signal(:term)
+    expect second.wait_for_exit(2s) == 143
+    for i, player in players {
+      expect player.hinted_segment >= before[i].0 + 6 and player.gaps.size > before[i].1
+      expect player.first_segment >= player.hinted_segment - 2
+    }
   })
 }
