@@ -4,6 +4,7 @@ import file_details
 import io
 import json
 import logging
+import tasks
 import ./cap { StoredFile }
 import ./media { MediaFile }
 import ./playlist { Name, Rendition, Report }
@@ -148,12 +149,17 @@ pub fn Folder.media_files(self) -> List<MediaFile> {
   io.list_names(@path).filter_map(name => MediaFile.of_name(name))
 }
 
+const files_per_turn = 1000
+
 // The media files with their sizes. A link or a folder isn't one, whatever its name.
 pub fn Folder.measure(self) -> List<StoredFile> {
-  files = @media_files().filter_map(file => {
-    details = try file_details.metadata(@file(file.name()), follow: false)
-    if details.kind is :file { StoredFile { file, bytes: details.size } } else { none }
-  })
+  var files = List<StoredFile>()
+  for index, file in @media_files() {
+    // Each lookup blocks the other renditions, and a long window has many.
+    if index % files_per_turn == files_per_turn - 1 { _ = tasks.sleep(0s) }
+    details = file_details.metadata(@file(file.name()), follow: false) else continue
+    if details.kind is :file { files.push(StoredFile { file, bytes: details.size }) }
+  }
 
   // Otherwise those may be another packager's files.
   @root.check_is_ours()
