@@ -97,6 +97,7 @@ fn Options.settings(self, started: Date) -> Settings {
 // Runs until the task is canceled.
 fn serve(options: Options) {
   claim before Supervisor.open(_, _, given) { given.limits.capacity == options.window }
+  claim before Supervisor.open(_, _, given) { given.max_bytes == options.max_bytes }
 
   settings = options.settings(dates.now())
   (out, _lock) = Root.lock(options.out.path())

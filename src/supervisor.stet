@@ -110,6 +110,7 @@ pub fn Supervisor.run(edit self) {
         log_failure("can't restart the segmenter", e.reason)
       }
 
+      proof window.follows_is_transitive(@window)
       if tasks.is_canceled() or not @publish_gap() { return }
       _ = tasks.sleep(max(next_start - Clock.monotonic(), 0s))
       restarts += 1
@@ -245,6 +246,7 @@ fn Supervisor.publish_gap(edit self) -> Bool {
   loop {
     invariant @continues(old self)
     invariant adds_only_what_was_read(@window, old @window) and follows_all_published(@window)
+    invariant @window.is_at_new_gap()
 
     @publish_between_segmenters() catch e {
       log_failure("can't publish", "{e}")
@@ -269,6 +271,18 @@ fn Supervisor.publish_between_segmenters(edit self) {
 // Call this just before each publish, which removes the files of whatever goes. It never fails,
 // since the cap mustn't cause a restart.
 fn Supervisor.apply_cap(edit self) {
+  // The window only changes if this rendition's own files are over the cap.
+  claim identical(self, old self)
+    or any Folder.measure(measured) returned files {
+      measured == @folder
+        and @settings.max_bytes is some(max_bytes)
+        and cap.use_of(old @window, files) > max_bytes
+    }
+
+  claim if (old @window).is_at_new_gap() { @window.is_at_new_gap() }
+  claim every part in @window.parts { (old @window).parts.has(part) }
+  claim every segment in @window.segments { (old @window).segments.has(segment) }
+
   max_bytes = @settings.max_bytes else return
   with Log = log_fields(@name) {
     files = @folder.measure() catch e { return log_failure("can't measure the folder", "{e}") }

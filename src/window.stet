@@ -195,7 +195,7 @@ pub fn Window.add(edit self, announcement: Announcement, read_at: Date) {
 // Gives up on the open segment and the hinted part, because their segmenter is gone. Players have
 // seen both numbers, so the next segmenter gets new ones. `started` is the packager's start.
 pub fn Window.mark_gap(edit self, started: Date, now: Date) {
-  claim @ends_with_gap()
+  claim @is_at_new_gap()
   claim if not @limits.is_switchable { @segments.last()?.number == old @next_segment }
 
   // An outage's gaps reach the clock, and only pass it to cover a millisecond or the open parts.
@@ -301,11 +301,23 @@ pub fn Window.spare_segments(self) -> Int {
 
 // Slides the window past its oldest segments early.
 pub fn Window.drop_oldest(edit self, count: Int) {
-  require 0 <= count <= @spare_segments()
+  proved require 0 <= count <= @spare_segments()
+  claim @is_newer_end_of(old self, count)
+
+  // However low a cap is, a restart still shows.
+  claim if (old self).is_at_new_gap() { @is_at_new_gap() }
 
   @expire_segments(count)
   first = @first_segment()
+  proof later_parts_stay_in_order(@parts, first)
   @parts.retain(part => part.segment >= first)
+}
+
+proof fn later_parts_stay_in_order(parts: [Part], first: Int) {
+  require every i in 1..parts.size { parts[i - 1].number < parts[i].number }
+
+  spec kept = parts.filter(part => part.segment >= first)
+  claim every i in 1..kept.size { kept[i - 1].number < kept[i].number }
 }
 
 fn Window.expire_segments(edit self, count: Int) {
@@ -349,6 +361,16 @@ pub spec fn Window.follows(self, earlier: Window) -> Bool {
     and (not @limits.is_switchable or @keeps_dates(earlier))
 }
 
+pub proof fn follows_is_transitive(middle: Window) {
+  claim every earlier: Window {
+    every later: Window {
+      if middle.follows(earlier) and later.follows(middle) and later.limits == middle.limits {
+        later.follows(earlier)
+      }
+    }
+  }
+}
+
 // Whether what was open or still to come in the earlier window begins no earlier than its whole
 // segments end, and exactly where it did if it already had a part, and so a date.
 spec fn Window.keeps_dates(self, earlier: Window) -> Bool {
@@ -370,6 +392,22 @@ pub spec fn Window.ends_at(self, edge: LiveEdge) -> Bool {
     and every segment in @segments { segment.number <= edge.segment }
     and every part in @parts { part.segment <= edge.segment }
     and if edge.part is some(position) { position == parts - 1 } else { parts == 0 }
+}
+
+// Whether this is the earlier window, less just that many of its oldest segments and their parts.
+pub spec fn Window.is_newer_end_of(self, earlier: Window, count: Int) -> Bool {
+  0 <= count <= earlier.segments.size
+    and @segments == earlier.segments[count..]
+    and every part in @parts { earlier.parts.has(part) }
+    and every part in earlier.parts { @parts.has(part) == (part.segment >= @first_segment()) }
+    and @expired_gaps == earlier.expired_gaps + earlier.segments[..count].count(each => each.is_gap)
+    and (@limits, @next_part, @next_segment, @next_date)
+      == (earlier.limits, earlier.next_part, earlier.next_segment, earlier.next_date)
+}
+
+// Whether it ends with a gap, which no part has followed yet.
+pub spec fn Window.is_at_new_gap(self) -> Bool {
+  @ends_with_gap() and every part in @parts { part.segment != @next_segment }
 }
 
 pub spec fn Window.ends_with_gap(self) -> Bool { @segments.last() is some(last) and last.is_gap }
