@@ -38,6 +38,8 @@ pub fn trim(edit window: Window, files: [StoredFile], cap: Cap) -> Trimmed? {
   var too_few = 0, count = window.spare_segments()
   while count - too_few > 1 {
     invariant 0 <= too_few < count <= window.spare_segments()
+
+    // Dropping `too_few` isn't enough, and dropping `count` is, unless no more can go.
     invariant too_few == 0 or use_of(without_oldest(window, too_few), files) > cap
     invariant count == window.spare_segments()
       or use_of(without_oldest(window, count), files) <= cap
