@@ -33,9 +33,13 @@ LogReader is LogStream {
 }
 
 // Runs the packager for that long, and returns its exit code.
-fn run_for(time: Duration, options: Str = "-r hd=3000000") -> u8 {
-  Env.arguments = "{usual} {options}".words().map(word => copy word)
+fn run_command(time: Duration, arguments: Str) -> u8 {
+  Env.arguments = arguments.words().map(word => copy word)
   tasks.cancel_when(() => main(), () => { _ = tasks.sleep(time) })
+}
+
+fn run_for(time: Duration, options: Str = "-r hd=3000000") -> u8 {
+  run_command(time, "{usual} {options}")
 }
 
 fn run_while<E>(time: Duration, meanwhile: fn() fails E) {
@@ -804,8 +808,7 @@ fn clock_at_noon() -> FakeClock { FakeClock { ms: noon.units / 1000 } }
 // Runs the packager for that long, with the default window, targets and stall limit.
 fn run_with_defaults(time: Duration, options: Str = "--switchable -r hd=1") {
   sim.set_max_delay(0ms)
-  Env.arguments = "--out live --segmenter cut {options}".words().map(word => copy word)
-  expect tasks.cancel_when(() => main(), () => { _ = tasks.sleep(time) }) == 0
+  expect run_command(time, "--out live --segmenter cut {options}") == 0
 }
 
 fn playlist_of(name: Str = "hd") -> Text { io.read_text("live/{name}/playlist.m3u8") }
@@ -1114,7 +1117,7 @@ test "there's no report on what an earlier run saved" with Clock = clock_at_noon
   expect reports_in("b") == [`"../a/playlist.m3u8",LAST-MSN=0,LAST-PART=0`]
 }
 
-// The rest are about --max-bytes.
+// The next are about --max-bytes.
 
 // The announcements of this many segments, each of four parts that last a second.
 fn announcements(segments: Int, first_segment: Int = 0, first_part: Int = 0) -> List<Text> {
@@ -1353,4 +1356,54 @@ test "a folder that can't be measured is logged, and its playlists are as withou
   Fs.denied = ["live/hd/segment-99.ts"]
   expect playlists_in(run_through(announcements(1), "--max-bytes 4000")) == uncapped
   expect logged("can't measure the folder").size == 6 and starts() == ["0 0", "0 0"]
+}
+
+// The next are about runs that are refused.
+
+// Leaves a stream in live/a and in live/b, each of this many whole segments.
+fn leave_two_streams(segments: Int = 6) {
+  lines = announcements(segments)
+  for name in ["a", "b"] { script_lines(lines, name) }
+  _ = tasks.all(
+    () => write_and_watch(lines, "a"),
+    () => write_and_watch(lines, "b"),
+    () => run_with_defaults(1s * lines.size, "-r a=1 -r b=1"),
+  )
+}
+
+// Returns the last record of a run that has to exit with 1, and leave everything as it was.
+fn refusal_of(options: Str) -> Text {
+  files = copy Fs.files
+  (starts_before, records_before) = (Exec.calls.size, records().size)
+  expect run_command(1s, "--out live {options}") == 1
+  expect Fs.files == files and Exec.calls.size == starts_before
+  [refusal] = records()[records_before..] else panic("a refused run only logs why")
+  copy refusal
+}
+
+fn expect_to_go_on_from_segment_5(name: Str) {
+  expect look(name).sequences() == ["1", "0"] and starts(name) == ["0 0", "7 25"]
+  expect listing(name)
+    == "segment-1.ts segment-2.ts segment-3.ts {parts(16, 19)} segment-4.ts {parts(20, 23)} segment-5.ts gap.ts part-25.ts"
+}
+
+test "runs whose segmenter is missing leave the streams for one that has it" {
+  leave_two_streams()
+  option = each("", "--window 8", "--switchable", "--max-bytes 1", "-r c=1")
+  for _ in 0..6 {
+    refusal = refusal_of("--segmenter ./missing -r a=1 -r b=1 {option}")
+    expect refusal.starts_with(`"can't start the segmenter"`) and not io.exists("live/c")
+  }
+
+  for name in ["a", "b"] { script([], name) }
+  run_with_defaults(1s, "-r a=1 -r b=1")
+  for name in ["a", "b"] { expect_to_go_on_from_segment_5(name) }
+}
+
+test "one rendition's damaged window file leaves the other's stream as it was" {
+  leave_two_streams()
+  for name in ["a", "b"] { script([], name) }
+  io.save("live/b/window.json", "\{")
+  refusal = refusal_of("--segmenter cut {each("-r a=1 -r b=1", "-r b=1 -r a=1")}")
+  expect refusal.starts_with(`"can't resume","file":"live/b/window.json"`)
 }
