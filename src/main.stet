@@ -99,6 +99,12 @@ fn serve(options: Options) {
   claim before Supervisor.open(_, _, given) { given.limits.capacity == options.window }
   claim before Supervisor.open(_, _, given) { given.max_bytes == options.max_bytes }
 
+  // Nothing is saved until the segmenter has been found, and every earlier window has been read.
+  claim before folder.Folder.publish(_, _) { exec.check_exists returned _ }
+  claim before folder.Folder.load_window(_) {
+    folder.Folder.publish never called and folder.save_index never called
+  }
+
   settings = options.settings(dates.now())
   (out, _lock) = Root.lock(options.out.path())
   renditions = options.renditions.map(((name, bandwidth)) => Rendition { name, bandwidth })

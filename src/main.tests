@@ -1407,3 +1407,78 @@ test "one rendition's damaged window file leaves the other's stream as it was" {
   refusal = refusal_of("--segmenter cut {each("-r a=1 -r b=1", "-r b=1 -r a=1")}")
   expect refusal.starts_with(`"can't resume","file":"live/b/window.json"`)
 }
+
+type Obstacle =
+  | missing_segmenter
+  | segmenter_without_permission
+  | damaged_window
+  | window_out_of_numbers
+  | link_for(Text)
+  | folder_for(Text)
+  | folder_mode(Int)
+  | file_for_folder
+  | link_to_other_folder
+  | folder_for_index
+
+fn any_obstacle() -> Obstacle {
+  each(
+    Obstacle.missing_segmenter,
+    :segmenter_without_permission,
+    :damaged_window,
+    :window_out_of_numbers,
+    :link_for("window.json"),
+    :link_for("playlist.m3u8"),
+    :folder_for("window.json"),
+    :folder_for("playlist.m3u8"),
+    :folder_mode(0o555),
+    :folder_mode(0o333),
+    :file_for_folder,
+    :link_to_other_folder,
+    :folder_for_index,
+  )
+}
+
+// Sets it up, for b if it's about one rendition.
+fn Obstacle.put_in_place(self) {
+  if self is not :missing_segmenter { Exec.register("cut", Script { steps: [:sleep(24h)] }) }
+  match self {
+    :missing_segmenter => {}
+    :segmenter_without_permission => {
+      Exec.find.answer_next(:failed(:denied))
+      Exec.spawn.answer_next(:failed(:denied))
+    }
+    :damaged_window => io.save("live/b/window.json", "")
+    :window_out_of_numbers => io.save(
+      "live/b/window.json",
+      `{"limits":{"capacity":6,"part_target":1,"segment_target":4},"next_part":72057594037927936}`,
+    )
+    :link_for(name) => {
+      io.rename("live/b/{name}", "live/b/kept")
+      file_details.make_symlink("kept", "live/b/{name}")
+    }
+    :folder_for(name) => {
+      io.remove("live/b/{name}")
+      io.make_folders("live/b/{name}")
+    }
+    :folder_mode(mode) => file_details.chmod("live/b", mode)
+    :file_for_folder => {
+      io.remove_tree("live/b")
+      io.save("live/b", "")
+    }
+    :link_to_other_folder => {
+      io.remove_tree("live/b")
+      file_details.make_symlink("a", "live/b")
+    }
+    :folder_for_index => {
+      io.remove("live/index.m3u8")
+      io.make_folders("live/index.m3u8")
+    }
+  }
+}
+
+test "a run that's refused leaves every stream as it was, whatever stands in its way" {
+  leave_two_streams(segments: 1)
+  any_obstacle().put_in_place()
+  renditions = each("-r a=1 -r b=1", "-r b=1 -r a=1", "-r c=1 -r a=1 -r b=1")
+  _ = refusal_of("--segmenter cut {renditions} {each("", "--window 8 --switchable --max-bytes 1")}")
+}
