@@ -1,7 +1,7 @@
 # Notes
 
 ## Open questions
-1. May `--max-bytes` remove a gap from the very playlist that would first list it? The ticket says that a gap goes in its turn, but by rule 5 a playlist has to show it. For now the newest gap stays until something is listed after it, even if its parts keep the use over the cap. That's so whatever caused the gap, since every restart comes after one, and a run's first gap may stand for a stall that the last run never got to list.
+1. Should a segmenter that may be executed, but whose `#!` line is missing or wrong, also leave the stream as it was? Only starting it shows that, and a segmenter is only started once its playlist has been saved. So for now each such run adds a gap before it exits, as README.md warns.
 
 ## Rules that must always hold
 1. A playlist never lists a part or a segment that its segmenter hasn't announced as finished.
@@ -16,6 +16,7 @@
 10. While `--switchable` stays on, a segment's date never changes, and no segment begins before the previous one ends, whatever the clock does.
 11. Nothing goes early unless its own rendition is over the cap, and then the oldest goes first.
 12. A rendition that has never been over the cap lists exactly what it would without `--max-bytes`.
+13. A run that's refused leaves every stream as it was.
 
 ## Other rules
 - A segmenter is also restarted, after a gap, if it exits with any code, or if an announcement is garbled, out of order, over a target or of a segment with no parts. Nothing that it prints from then on is used. A line such as `segment muxer ready` on standard output is a garbled announcement.

@@ -16,7 +16,20 @@ import ./window { Window }
 pub fn save_index(out: Path, renditions: [Rendition]) {
   claim never uses files except [io.save]
 
-  io.save("{out}/index.m3u8", playlist.index(renditions))
+  io.save(index_path(out), playlist.index(renditions))
+}
+
+pub fn check_can_save_index(out: Path) { rehearse_save(index_path(out)) }
+
+fn index_path(out: Path) -> Path { "{out}/index.m3u8" }
+
+data Abandoned {}
+
+// Begins a save and abandons it, which fails just as a real one would if it isn't allowed.
+fn rehearse_save(path: Path) {
+  claim never uses files except [io.save_with]
+
+  io.save_with(path, _ => fail Abandoned {}) catch Abandoned(_) {}
 }
 
 pub type Folder { root: Root, name: Name, pub readonly path: Path }
@@ -48,6 +61,13 @@ pub fn Folder.load_window(self) -> Window? {
   window = json.decode_saved<Window>(saved) catch e { fail DamagedWindow { file, reason: "{e}" } }
   @check_range(window)
   window
+}
+
+// Fails if this window, or any file that publishing it would save, is bound to be refused.
+pub fn Folder.check_can_publish(self, window: Window) {
+  @check_range(window)
+  rehearse_save(@file(window_file_name))
+  rehearse_save(@file(playlist.file_name))
 }
 
 // Saving checks this too, so the packager never saves a window that it would refuse to load.

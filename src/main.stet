@@ -16,7 +16,7 @@ import ./media { Seconds }
 import ./playlist { BitsPerSecond, Name, Rendition }
 import ./reports { Edges, SavedEdges }
 import ./root { InUse, Replaced, Root, SharedFolder }
-import ./segmenter
+import ./segmenter { Job }
 import ./supervisor { Settings, Supervisor }
 import ./window { Capacity, Limits }
 
@@ -25,8 +25,10 @@ claim never uses files except [
   files.read,
   io.make_folders,
   io.lock,
+  folder.rehearse_save,
   folder.save_index,
   folder.Folder.publish,
+  exec.check_exists,
   exec.start,
 ]
 
@@ -96,12 +98,12 @@ fn Options.settings(self, started: Date) -> Settings {
 
 // Runs until the task is canceled.
 fn serve(options: Options) {
-  claim before Supervisor.open(_, _, given) { given.limits.capacity == options.window }
-  claim before Supervisor.open(_, _, given) { given.max_bytes == options.max_bytes }
+  claim before supervisor.prepare(_, _, given) { given.limits.capacity == options.window }
+  claim before supervisor.prepare(_, _, given) { given.max_bytes == options.max_bytes }
 
-  // Nothing is saved until the segmenter has been found, and every earlier window has been read.
+  // Nothing is saved until the segmenter has been found, and every rendition has been accepted.
   claim before folder.Folder.publish(_, _) { exec.check_exists returned _ }
-  claim before folder.Folder.load_window(_) {
+  claim before supervisor.prepare(_, _, _) {
     folder.Folder.publish never called and folder.save_index never called
   }
 
@@ -109,10 +111,18 @@ fn serve(options: Options) {
   (out, _lock) = Root.lock(options.out.path())
   renditions = options.renditions.map(((name, bandwidth)) => Rendition { name, bandwidth })
   names = renditions.map(each => copy each.name)
+  for name in names {
+    job = Job { name, folder: out.path_of(name), first_segment: 0, first_part: 0 }
+    segmenter.check_exists(settings.program, job)
+  }
+
   out.make_folders(names)
+  prepared = names.map(name => supervisor.prepare(out, name, settings))
+  folder.check_can_save_index(out.path)
 
   with Edges = SavedEdges.new(names) {
-    var supervisors = names.map(name => Supervisor.open(out, name, settings))
+    var supervisors = List<Supervisor>()
+    for each in take prepared { supervisors.push(Supervisor.open(each)) }
     folder.save_index(out.path, renditions)
     tasks.each(edit supervisors, (_, edit each) => each.run())
   }

@@ -646,7 +646,7 @@ test "a window whose numbers have run out isn't saved" {
 
 test "no number that a player has seen is used again, whenever the power fails" {
   script(steady(2))
-  Disk.power_loss_after = each(0..70)
+  Disk.power_loss_after = each(0..76)
   _ = run_for(2.2s)
 
   // The playlist that players last saw may be one that the disk is about to lose.
@@ -677,6 +677,7 @@ test "a damaged window file stops the packager, and is left as it is" {
     `{"limits":{"capacity":2,"part_target":0,"segment_target":2},"next_segment":9223372036854775807}`,
   )
   io.save("live/hd/window.json", damaged)
+  script([])
   expect run_for(1s) == 1 and logged("can't resume").size == 1
   expect io.read_text("live/hd/window.json") == damaged and Exec.calls.size == 1
 }
@@ -1015,6 +1016,7 @@ test "a window file with a damaged date or target stops the packager" with Clock
     (`"part_target":1`, `"part_target":9000000000000`),
   )
   io.save("live/hd/window.json", io.read_text("live/hd/window.json").replace(sound, damaged))
+  script([])
   expect run_for(1s, "--switchable -r hd=1") == 1 and logged("can't resume").size == 1
 }
 

@@ -35,13 +35,20 @@ pub type Segmenter {
 // The whole lines that a segmenter has printed since the last look, and how it ended, if it has.
 pub data Output { read_at: Date, lines: List<Text> = [], exit: exec.ExitStatus? = none }
 
+fn command(program: cli.Setting, job: Job) -> exec.Command {
+  "{program.setting()} {any_argument(job.name)} {any_argument(job.folder)} {job.first_segment} {job.first_part}"
+}
+
+// Fails if the program is missing or may not be executed. It starts nothing, so it can't tell
+// whether the system will accept what's in the file.
+pub fn check_exists(program: cli.Setting, job: Job) {
+  exec.check_exists(command(program, job)) catch e { fail CannotStart { reason: "{e}" } }
+}
+
 pub fn Segmenter.start(program: cli.Setting, job: Job) -> Segmenter {
   // A segmenter is often a script, and an encoder that outlived it would go on writing files.
   options = exec.Start { output: :pipe, error: :pipe, group: :tree(0s) }
-  started = exec.start(
-    "{program.setting()} {any_argument(job.name)} {any_argument(job.folder)} {job.first_segment} {job.first_part}",
-    options,
-  )
+  started = exec.start(command(program, job), options)
   match started {
     :started(_) => {}
     :not_runnable => fail CannotStart { reason: "it isn't a program" }

@@ -7,7 +7,7 @@ import tasks
 import ./cap { Cap }
 import ./dates { Date }
 import ./folder { Folder }
-import ./media { Announcement }
+import ./media { Announcement, Number }
 import ./playlist { Name }
 import ./root { Root }
 import ./segmenter { CannotStart, Job, Segmenter }
@@ -31,13 +31,18 @@ pub type Supervisor { name: Name, settings: Settings, folder: Folder, window: Wi
   // A supervisor keeps one folder, and never starts its window afresh.
   claim every method { @continues(old self) }
 
-// Publishes the rendition's first playlist, which follows on from an earlier run's.
-pub fn Supervisor.open(root: Root, name: Name, settings: Settings) -> Supervisor {
+// A rendition that has been accepted, with a first window that nobody has seen yet.
+pub type Prepared { supervisor: Supervisor, first_gap: Number? }
+
+// Works out the rendition's first window, which follows on from an earlier run's. It saves and logs
+// nothing, since the run may yet be refused for another rendition.
+pub fn prepare(root: Root, name: Name, settings: Settings) -> Prepared {
   // Nothing is listed but a gap and what the earlier run listed, and the numbers go on from there.
-  claim before Folder.publish(folder, window) {
-    window.limits == settings.limits
+  claim if succeeds {
+    window = result.supervisor.window
+    result.supervisor.settings.limits == settings.limits
       and any Folder.load_window(from) returned loaded {
-        from == folder
+        from == result.supervisor.folder
           and if loaded is some(saved) {
             window.follows(saved)
               and window.next_part > saved.next_part
@@ -50,22 +55,44 @@ pub fn Supervisor.open(root: Root, name: Name, settings: Settings) -> Supervisor
       }
   }
 
-  claim if succeeds {
-    result.settings.limits == settings.limits
-      and Folder.publish(result.folder, result.window) returned _
-  }
-
   folder = Folder.new(root, name)
-  var window = Window.new(settings.limits)
+  var window = Window.new(settings.limits), first_gap: Number? = none
   if folder.load_window() is some(saved) {
     window = saved
     first_gap = window.next_segment
     window.resume(settings.limits, settings.started)
-    with Log = log_fields(name) { log_gap(first_gap, window) }
   }
 
   var supervisor = Supervisor { name, settings, folder, window }
-  supervisor.publish_between_segmenters()
+  supervisor.skip_parts_on_disk()
+  supervisor.folder.check_can_publish(supervisor.window)
+  Prepared { supervisor, first_gap }
+}
+
+// Publishes the rendition's first playlist.
+pub fn Supervisor.open(take prepared: Prepared) -> Supervisor {
+  // It carries on from the prepared window, and lists nothing more.
+  spec first = (old prepared).supervisor
+  claim before Folder.publish(folder, window) {
+    folder == first.folder
+      and window.limits == first.settings.limits
+      and window.follows(first.window)
+      and every part in window.parts { first.window.parts.has(part) }
+      and every segment in window.segments { first.window.segments.has(segment) }
+  }
+
+  claim if succeeds {
+    result.settings.limits == first.settings.limits
+      and Folder.publish(result.folder, result.window) returned _
+  }
+
+  var supervisor = take prepared.supervisor
+  if prepared.first_gap is some(first_gap) {
+    with Log = log_fields(supervisor.name) { log_gap(first_gap, supervisor.window) }
+  }
+
+  supervisor.apply_cap()
+  supervisor.folder.publish(supervisor.window)
   supervisor
 }
 
@@ -258,14 +285,18 @@ fn Supervisor.publish_gap(edit self) -> Bool {
   }
 }
 
+fn Supervisor.publish_between_segmenters(edit self) {
+  @skip_parts_on_disk()
+  @apply_cap()
+  @folder.publish(@window)
+}
+
 // A segmenter may have written parts that it never announced. The hint mustn't lead to one of
 // those.
-fn Supervisor.publish_between_segmenters(edit self) {
+fn Supervisor.skip_parts_on_disk(edit self) {
   on_disk =
     @folder.media_files().filter_map(file => if file is :part(number) { number } else { none })
   @window.skip_parts(on_disk)
-  @apply_cap()
-  @folder.publish(@window)
 }
 
 // Call this just before each publish, which removes the files of whatever goes. It never fails,

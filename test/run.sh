@@ -118,7 +118,15 @@ sed '/"exited"/q' log | grep '"segmenter output"' > first_run
 [ "$(wc -l < first_run)" = 1001 ]
 tail -1 first_run | grep -q '"line":"camera lost"'
 
-code=0
-"$PROGRAM" --out other --segmenter ./missing -r hd=1 2> err || code=$?
-[ $code = 1 ]
-grep -q "can't start the segmenter" err
+# A run whose segmenter is missing or can't be executed leaves that stream as it was.
+cp -r live before
+cp demo plain
+chmod -x plain
+for segmenter in ./missing ./plain ./before; do
+  code=0
+  "$PROGRAM" --out live --segmenter $segmenter -r hd=1 -r new=1 2> err || code=$?
+  [ $code = 1 ]
+  grep -q "can't start the segmenter" err
+  [ "$(wc -l < err)" = 1 ]
+  diff -r before live
+done
