@@ -1484,3 +1484,22 @@ test "a run that's refused leaves every stream as it was, whatever stands in its
   renditions = each("-r a=1 -r b=1", "-r b=1 -r a=1", "-r c=1 -r a=1 -r b=1")
   _ = refusal_of("--segmenter cut {renditions} {each("", "--window 8 --switchable --max-bytes 1")}")
 }
+
+test "a stream whose window file is gone is refused, until its folder is removed" {
+  leave_two_streams()
+  for name in ["a", "b"] { script([], name) }
+  left = each("all else", "media", "playlist.m3u8")
+  io.remove("live/b/window.json")
+  if left == "media" { io.remove("live/b/playlist.m3u8") }
+  if left == "playlist.m3u8" {
+    for name in look("b").on_disk { io.remove("live/b/{name}") }
+  }
+
+  refusal = refusal_of("--segmenter cut {each("-r a=1 -r b=1", "-r b=1 -r a=1")}")
+  expect refusal.starts_with(`"can't resume","file":"live/b/window.json"`)
+
+  io.remove_tree("live/b")
+  run_with_defaults(1s, "-r a=1 -r b=1")
+  expect_to_go_on_from_segment_5("a")
+  expect starts("b") == ["0 0", "0 0"] and listing("b") == "part-0.ts"
+}
