@@ -1503,3 +1503,25 @@ test "a stream whose window file is gone is refused, until its folder is removed
   expect_to_go_on_from_segment_5("a")
   expect starts("b") == ["0 0", "0 0"] and listing("b") == "part-0.ts"
 }
+
+test "whichever of a stream's files are lost, no segment number that's on disk is used again" {
+  _ = run_through(announcements(2), "")
+
+  // One part stands for them all.
+  for number in 0..7 { io.remove("live/hd/part-{number}.ts") }
+  for name in io.list_names("live/hd") {
+    if each(false, true) { io.remove("live/hd/{name}") }
+  }
+
+  script([])
+  if io.exists("live/hd/window.json") {
+    run_with_defaults(1s, "-r hd=1")
+    expect starts() == ["0 0", "3 9"]
+  } else if io.list_names("live/hd").all(name => name.starts_with("part-")) {
+    next_part = if io.exists("live/hd/part-7.ts") { 8 } else { 0 }
+    run_with_defaults(1s, "-r hd=1")
+    expect starts() == ["0 0", "0 {next_part}"]
+  } else {
+    expect refusal_of("--segmenter cut -r hd=1").starts_with(`"can't resume"`)
+  }
+}
