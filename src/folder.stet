@@ -46,8 +46,10 @@ pub data DamagedWindow { file: Text, reason: LogLine }
 pub fn Folder.load_window(self) -> Window? {
   claim before io.read(path, _) { path == @file("window.json") }
 
-  // Only a missing file means a new stream.
-  claim if succeeds and result is none { io.read failed io.Error { reason: :missing, .. } }
+  // Only a missing file means a new stream, and only if there's no sign of an old one.
+  claim if succeeds and result is none {
+    io.read failed io.Error { reason: :missing, .. } and Folder.has_stream(self) returned false
+  }
 
   // Whatever `save_window` wrote is accepted, and gives the same window back.
   claim every window: Window {
@@ -56,11 +58,21 @@ pub fn Folder.load_window(self) -> Window? {
     }
   }
 
-  saved = io.read(@file(window_file_name)) catch io.Error { reason: :missing, .. } { return none }
   file = @file(window_file_name).display()
+  saved = io.read(@file(window_file_name)) catch io.Error { reason: :missing, .. } {
+    if not @has_stream() { return none }
+    fail DamagedWindow { file, reason: "it's missing, but the folder has a playlist or a segment" }
+  }
+
   window = json.decode_saved<Window>(saved) catch e { fail DamagedWindow { file, reason: "{e}" } }
   @check_range(window)
   window
+}
+
+// Whether a new stream would reuse segment numbers here. Parts don't count, as the hint skips them.
+fn Folder.has_stream(self) -> Bool {
+  io.exists(@file(playlist.file_name))
+    or @media_files().any(file => file is :segment(_) and @size_of(file) is not none)
 }
 
 // Fails if this window, or any file that publishing it would save, is bound to be refused.
@@ -171,19 +183,24 @@ pub fn Folder.media_files(self) -> List<MediaFile> {
 
 const files_per_turn = 1000
 
-// The media files with their sizes. A link or a folder isn't one, whatever its name.
+// The media files with their sizes.
 pub fn Folder.measure(self) -> List<StoredFile> {
   var files = List<StoredFile>()
   for index, file in @media_files() {
     // Each lookup blocks the other renditions, and a long window has many.
     if index % files_per_turn == files_per_turn - 1 { _ = tasks.sleep(0s) }
-    details = file_details.metadata(@file(file.name()), follow: false) else continue
-    if details.kind is :file { files.push(StoredFile { file, bytes: details.size }) }
+    if @size_of(file) is some(bytes) { files.push(StoredFile { file, bytes }) }
   }
 
   // Otherwise those may be another packager's files.
   @root.check_is_ours()
   files
+}
+
+// A link or a folder isn't a media file, whatever its name.
+fn Folder.size_of(self, file: MediaFile) -> Int? {
+  details = try file_details.metadata(@file(file.name()), follow: false)
+  if details.kind is :file { details.size } else { none }
 }
 
 // A file that stays does players no harm, and the next publish tries it again.

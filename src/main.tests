@@ -1354,8 +1354,9 @@ test "what goes while a playlist can't be saved is logged once, and its files wa
 
 test "a folder that can't be measured is logged, and its playlists are as without the option" {
   uncapped = uncapped_playlists(announcements(1))
-  put_file("hd/segment-99.ts", 1)
-  Fs.denied = ["live/hd/segment-99.ts"]
+  stray = "hd/part-{1 << 52}.ts"
+  put_file(stray, 1)
+  Fs.denied = ["live/{stray}"]
   expect playlists_in(run_through(announcements(1), "--max-bytes 4000")) == uncapped
   expect logged("can't measure the folder").size == 6 and starts() == ["0 0", "0 0"]
 }
