@@ -1526,3 +1526,41 @@ test "whichever of a stream's files are lost, no segment number that's on disk i
     expect refusal_of("--segmenter cut -r hd=1").starts_with(`"can't resume"`)
   }
 }
+
+// The next are about folders that two renditions could share.
+
+const inner_packager = "--out live/ch2 --segmenter cut -r a=1"
+
+// Starts the second packager 3 s after the first, which has to be undisturbed, and returns the
+// second's exit code.
+fn run_side_by_side(first: Str, second: Str) -> u8 {
+  Exec.register("cut", Script { steps: [:sleep(24h)] })
+  (first_code, second_code) = tasks.all(
+    () => run_command(4.5s, first),
+    () => {
+      _ = tasks.sleep(3s)
+      (files, starts_before) = (copy Fs.files, Exec.calls.size)
+      code = run_command(1s, second)
+      expect files.all((path, contents) => Fs.files.get(path) == contents)
+      if code != 0 {
+        expect Fs.files == files and Exec.calls.size == starts_before
+      }
+
+      code
+    },
+  )
+
+  expect first_code == 0 and logged("gap").is_empty()
+  second_code
+}
+
+test "two packagers can't share a rendition's folder through a link" {
+  io.make_folders("live/ch2/a")
+  file_details.make_symlink("ch2/a", "live/b")
+  outer_packager = "--out live --segmenter cut -r b=1"
+  (first, second) = each((inner_packager, outer_packager), (outer_packager, inner_packager))
+
+  expect run_side_by_side(first, second) == 1
+  expect logged("another packager is using the folder").size == 1
+  expect run_command(1s, second) == 0
+}
