@@ -1564,3 +1564,24 @@ test "two packagers can't share a rendition's folder through a link" {
   expect logged("another packager is using the folder").size == 1
   expect run_command(1s, second) == 0
 }
+
+test "a second packager runs just if it shares no folder with the first" {
+  for name in ["x", "y"] { io.make_folders("live/ch2/{name}") }
+
+  // Where each packager's rendition leads.
+  a = each("ch2/a", "ch2/x", "ch2")
+  b = each("b", "ch2/a", "ch2/x", "ch2/y", "ch2", ".")
+  if a == "ch2/a" {
+    io.make_folders("live/ch2/a")
+  } else {
+    file_details.make_symlink(if a == "ch2" { "." } else { "x" }, "live/ch2/a")
+  }
+
+  if b != "b" { file_details.make_symlink(system.any_path(b), "live/b") }
+
+  outer_packager = "--out live --segmenter cut -r c=1 -r b=1"
+  (first, second) = each((inner_packager, outer_packager), (outer_packager, inner_packager))
+  is_shared = b == a or b == "ch2/a" or b == "ch2"
+  expect run_side_by_side(first, second) == if is_shared { 1 } else { 0 }
+  expect logged("another packager is using the folder").size == if is_shared { 1 } else { 0 }
+}
