@@ -37,7 +37,7 @@
 - Expiry only removes files with names like part-7.ts and segment-2.ts. The folder of a rendition that's no longer listed is left alone.
 - If a playlist can't be saved, that rendition's segmenter is stopped and none of its files are removed. The failure is logged, and the save is tried every second. Once it works, the segmenter is restarted after a gap. The packager doesn't exit, however long that takes, since the sound renditions must stay on the air.
 - Stopping the packager doesn't end the playlists. Its next run in that folder carries on after a gap, from each rendition's window.json, and won't start if that's damaged, or is missing from a folder that has playlist.m3u8 or a segment's file. Parts alone don't stop a new stream, and nor does a link or a folder with a segment's name. With another window size or target, only the numbering and any dates carry on. Turning `--switchable` on or off is such a change, and turning it off forgets the dates. For a new stream, use an empty or missing folder.
-- Only one packager can use a folder at a time. If `--out` is removed, moved or replaced while the packager runs, its playlists count as ones that can't be saved, since another packager may be using the new folder.
+- Only one packager can use a folder at a time, whether as its `--out` or for a rendition. One `--out` may be inside another. If `--out` is removed, moved or replaced while the packager runs, its playlists count as ones that can't be saved, since another packager may be using the new folder.
 - The packager won't start if links make two renditions share a folder, or if a rendition's folder or window.json is a link that leads out of `--out`.
 - A rendition's name has ASCII letters, digits, - and _, and starts with a letter or a digit. Two names can't differ only in case. A target is at most 24 hours.
 

@@ -117,6 +117,7 @@ fn serve(options: Options) {
   }
 
   out.make_folders(names)
+  _folder_locks = names.map(name => out.lock_folder(name))
   prepared = names.map(name => supervisor.prepare(out, name, settings))
   folder.check_can_save_index(out.path)
 

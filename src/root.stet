@@ -20,7 +20,7 @@ pub Replaced is Shown {
 // Makes the folder, and keeps other packagers out of it until the lock is dropped.
 pub fn Root.lock(path: Path) -> (Root, io.Lock) {
   io.make_folders(path)
-  lock = io.lock("{path}/", 0s) catch io.Error { reason: :busy, .. } { fail InUse {} }
+  lock = lock_at_once(path)
   details = file_details.metadata_of(lock.file)
   (Root { path, locked: Identity { device: details.device, inode: details.inode } }, lock)
 }
@@ -42,6 +42,16 @@ pub fn Root.make_folders(self, names: [Name]) {
     if owners.get(identity) is some(first) { fail SharedFolder { first, second: name } }
     owners[identity] = name
   }
+}
+
+// Keeps other packagers out of a rendition's folder, which a link may lead to from another --out.
+// Returns none if it's --out itself, which is locked already.
+pub fn Root.lock_folder(self, name: Name) -> io.Lock? {
+  if identify(@path_of(name)) == @locked { none } else { lock_at_once(@path_of(name)) }
+}
+
+fn lock_at_once(folder: Path) -> io.Lock {
+  io.lock("{folder}/", 0s) catch io.Error { reason: :busy, .. } { fail InUse {} }
 }
 
 fn identify(path: Path) -> Identity {
