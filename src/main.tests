@@ -1585,3 +1585,42 @@ test "a second packager runs just if it shares no folder with the first" {
   expect run_side_by_side(first, second) == if is_shared { 1 } else { 0 }
   expect logged("another packager is using the folder").size == if is_shared { 1 } else { 0 }
 }
+
+fn link_hd_to(target: Path) {
+  io.remove_tree("live/hd")
+  file_details.make_symlink(target, "live/hd")
+}
+
+fn messages_about(name: Str) -> List<Text> {
+  records()
+    .filter(record => record.ends_with("\"rendition\":\"{name}\"}"))
+    .filter_map(record => copy record.split('"').get(1))
+}
+
+test "a rendition that's linked to another's folder leaves it alone, and waits for its own" {
+  lines = announcements(5)
+  script_lines(lines, "sd")
+  (undisturbed, _) =
+    tasks.all(() => write_and_watch(lines, "sd"), () => run_with_defaults(25s, "-r sd=1"))
+  io.remove_tree("live")
+
+  Exec.register("cut", Script { code: 1 }, ["hd"])
+  script_lines(lines, "sd")
+  (seen, _, _) = tasks.all(
+    () => write_and_watch(lines, "sd"),
+    () => {
+      _ = tasks.sleep(10.7s)
+      link_hd_to("sd")
+      _ = tasks.sleep(12s)
+      expect starts("hd") == ["0 0", "1 1", "2 2"]
+      io.remove("live/hd")
+      io.make_folders("live/hd")
+    },
+    () => run_with_defaults(25s, "-r hd=2 -r sd=1"),
+  )
+
+  expect seen == undisturbed and messages_about("sd") == ["started", "started"]
+  expect logged("can't publish")
+    == List.filled(11, `,"error":"the folder is also rendition \"sd\"'s","rendition":"hd"}`)
+  expect starts("hd")[3..] == ["4 4"] and listing("hd").ends_with("gap.ts part-5.ts")
+}
