@@ -96,3 +96,46 @@ test "the files in a folder that has taken the place of --out aren't measured" {
   Fs.files["live/hd/part-0.ts"] = [1]
   expect folder.measure() fails root.Replaced {}
 }
+
+// Puts a link to sd in place of hd's folder, just before one of the steps of a save or a removal.
+type LinkMaker { steps_left: Int }
+
+fn LinkMaker.count_step(edit self) {
+  @steps_left -= 1
+  if @steps_left == 0 {
+    link_hd_to_sd() catch e { panic("the fake disk allows that: {e}") }
+  }
+}
+
+fn link_hd_to_sd() {
+  io.rename("live/hd", "live/old")
+  file_details.make_symlink("sd", "live/hd")
+}
+
+LinkMaker is Fs {
+  forward read, write, list, list_with_stat, stat_path, prefetch, mkdir, mkdir_above, rename
+
+  fn begin(edit self) -> Fs.begin {
+    @count_step()
+    Fs.begin()
+  }
+
+  fn remove(edit self, at: system.At) -> Fs.remove {
+    @count_step()
+    Fs.remove(at)
+  }
+}
+
+test "a link that's made in the middle of a publish leads nothing into the other folder" {
+  names = ["segment-0.ts", "segment-1.ts", "playlist.m3u8", "window.json"]
+  folder = folder_with(names)
+  for name in names { Fs.files["live/sd/{name}"] = copy "sd's".bytes }
+  var window = window_after([], capacity: 1)
+  add_segments(edit window, 3)
+
+  with Fs = LinkMaker { steps_left: each(1..=4) } {
+    folder.publish(window) catch _ {}
+  }
+
+  expect io.exists("live/old") and names.all(name => io.read_text("live/sd/{name}") == "sd's")
+}

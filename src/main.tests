@@ -1624,3 +1624,50 @@ test "a rendition that's linked to another's folder leaves it alone, and waits f
     == List.filled(11, `,"error":"the folder is also rendition \"sd\"'s","rendition":"hd"}`)
   expect starts("hd")[3..] == ["4 4"] and listing("hd").ends_with("gap.ts part-5.ts")
 }
+
+// Where hd's name comes to lead. The last is another packager's.
+type LinkTarget = sd | sd_once_replaced | other_packagers_sd
+
+test "a rendition stays out of another's folder, whatever it's doing when the link is made" (
+  target: LinkTarget,
+  linked_after: Tenths,
+  first_segments: Tenths,  // Its segmenter may be running, stalled or restarted.
+  does_exit: Bool,
+  has_options: Bool,
+) {
+  sim.set_max_delay(0ms)
+  steps = steady(first_segments / 10)
+  if does_exit { Exec.register_once("cut", Script { steps }, ["hd"]) } else { script(steps) }
+  Exec.register("cut", Script { code: 1 }, ["hd"])
+
+  // Nothing is announced for sd, and its stall would come after the test, so nothing may change.
+  Exec.register("cut", Script { steps: [:sleep(24h)] }, ["sd"])
+  is_apart = target is :other_packagers_sd
+  theirs = if is_apart { "live/ch2/sd" } else { "live/sd" }
+  options = "--stall-after 17s {if has_options { "--switchable --max-bytes 1" } else { "" }}"
+
+  _ = tasks.all(
+    () => {
+      _ = tasks.sleep(100ms * linked_after + 50ms)
+      if target is :sd_once_replaced { io.remove_tree("live/sd") }
+      for name in ["part-0.ts", "segment-0.ts", "part-900.ts"] { Fs.files["{theirs}/{name}"] = [1] }
+      link_hd_to(if is_apart { "ch2/sd" } else { "sd" })
+
+      (files, starts_before) = (copy Fs.files, starts().size)
+      _ = tasks.sleep(8s)
+      expect Fs.files == files and starts().size == starts_before
+
+      io.remove("live/hd")
+      io.make_folders("live/hd")
+    },
+    () => run_for(16.5s, "-r hd=1 {if is_apart { "" } else { "-r sd=1" }} {options}"),
+    () => {
+      _ = tasks.sleep(20ms)
+      if is_apart {
+        _ = run_command(16s, "--out live/ch2 --segmenter cut -r sd=1 {options}")
+      }
+    },
+  )
+
+  expect messages_about("sd") == ["started"] and logged("can't measure the folder").is_empty()
+}
