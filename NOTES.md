@@ -17,6 +17,7 @@
 11. Nothing goes early unless its own rendition is over the cap, and then the oldest goes first.
 12. A rendition that has never been over the cap lists exactly what it would without `--max-bytes`.
 13. A run that's refused leaves every stream as it was.
+14. The packager never saves or removes a file for one rendition in a folder that another is using, whichever packager runs it.
 
 ## Other rules
 - A segmenter is also restarted, after a gap, if it exits with any code, or if an announcement is garbled, out of order, over a target or of a segment with no parts. Nothing that it prints from then on is used. A line such as `segment muxer ready` on standard output is a garbled announcement.
@@ -38,7 +39,9 @@
 - If a playlist can't be saved, that rendition's segmenter is stopped and none of its files are removed. The failure is logged, and the save is tried every second. Once it works, the segmenter is restarted after a gap. The packager doesn't exit, however long that takes, since the sound renditions must stay on the air.
 - Stopping the packager doesn't end the playlists. Its next run in that folder carries on after a gap, from each rendition's window.json, and won't start if that's damaged, or is missing from a folder that has playlist.m3u8 or a segment's file. Parts alone don't stop a new stream, and nor does a link or a folder with a segment's name. With another window size or target, only the numbering and any dates carry on. Turning `--switchable` on or off is such a change, and turning it off forgets the dates. For a new stream, use an empty or missing folder.
 - Only one packager can use a folder at a time, whether as its `--out` or for a rendition. One `--out` may be inside another. If `--out` is removed, moved or replaced while the packager runs, its playlists count as ones that can't be saved, since another packager may be using the new folder.
-- The packager won't start if links make two renditions share a folder, or if a rendition's folder or window.json is a link that leads out of `--out`.
+- The packager won't start if links make two renditions share a folder, if a rendition's folder is a link that leads out of `--out`, or if its window.json or playlist.m3u8 is a link at all.
+- A rendition's name is looked up again for each playlist and each start of its segmenter. While it leads to a folder that another rendition uses, the playlist counts as one that can't be saved. A start that's put off for that adds one more gap.
+- If the name comes to lead to a folder that's free, the rendition carries on there with its own window, and replaces any stream that it finds. If there's a window.json, the segmenter is first restarted after a gap. A name that's a link never takes a folder that another of this packager's names leads to.
 - A rendition's name has ASCII letters, digits, - and _, and starts with a letter or a digit. Two names can't differ only in case. A target is at most 24 hours.
 
 With `--switchable`:

@@ -9,7 +9,7 @@ import ./cap { StoredFile }
 import ./media { MediaFile }
 import ./playlist { Name, Rendition, Report }
 import ./reports { Edges }
-import ./root { Root }
+import ./root { FolderLock, Replaced, Root }
 import ./window { Window }
 
 // Saves the multivariant playlist, beside the renditions' folders.
@@ -19,23 +19,50 @@ pub fn save_index(out: Path, renditions: [Rendition]) {
   io.save(index_path(out), playlist.index(renditions))
 }
 
-pub fn check_can_save_index(out: Path) { rehearse_save(index_path(out)) }
-
 fn index_path(out: Path) -> Path { "{out}/index.m3u8" }
 
+// A save that's begun and then abandoned changes nothing, but fails if it isn't allowed.
 data Abandoned {}
 
-// Begins a save and abandons it, which fails just as a real one would if it isn't allowed.
-fn rehearse_save(path: Path) {
+pub fn check_can_save_index(out: Path) {
   claim never uses files except [io.save_with]
 
-  io.save_with(path, _ => fail Abandoned {}) catch Abandoned(_) {}
+  io.save_with(index_path(out), _ => fail Abandoned {}) catch Abandoned(_) {}
 }
 
-pub type Folder { root: Root, name: Name, pub readonly path: Path }
+pub type Folder { root: Root, name: Name, pub readonly path: Path, lock: FolderLock? }
+  // A folder stays one rendition's, wherever that name comes to lead.
+  claim every method { @is_same_as(old self) }
+
+pub spec fn Folder.is_same_as(self, other: Folder) -> Bool {
+  @root == other.root and @name == other.name and @path == other.path
+}
 
 pub fn Folder.new(root: Root, name: Name) -> Folder {
-  Folder { root, name, path: root.path_of(name) }
+  Folder { root, name, path: root.path_of(name), lock: root.lock_folder(name) }
+}
+
+// If the name has come to lead to another folder, moves the lock there and returns true. Fails if
+// there's none, or if it's in use.
+pub fn Folder.relock(edit self) -> Bool {
+  if @lock is some(held) and @root.leads_to(@name, held) { return false }
+
+  // Letting go first allows two renditions to swap folders.
+  @lock = none
+  @lock = @root.lock_folder(@name)
+  true
+}
+
+// Fails unless a segmenter may write here. It can't go on in a new folder that has another stream,
+// whose parts the hint has yet to skip.
+pub fn Folder.relock_for_segmenter(edit self) {
+  if @relock() and @open().exists(window_file_name) { fail Replaced.folder }
+}
+
+// All that's read, saved or removed for a rendition goes through this.
+fn Folder.open(self) -> io.Folder {
+  lock = @lock else fail Replaced.folder
+  @root.open_folder(@name, lock)
 }
 
 const window_file_name = "window.json"
@@ -44,22 +71,24 @@ pub data DamagedWindow { file: Text, reason: LogLine }
 
 // Returns the window that an earlier run last published here, if any.
 pub fn Folder.load_window(self) -> Window? {
-  claim before io.read(path, _) { path == @file("window.json") }
+  claim before io.Folder.read(from, name, _) { @has_opened(from) and name == "window.json" }
 
   // Only a missing file means a new stream, and only if there's no sign of an old one.
   claim if succeeds and result is none {
-    io.read failed io.Error { reason: :missing, .. } and Folder.has_stream(self) returned false
+    io.Folder.read failed io.Error { reason: :missing, .. }
+      and Folder.has_stream(self) returned false
   }
 
   // Whatever `save_window` wrote is accepted, and gives the same window back.
   claim every window: Window {
-    every io.read(_, _) returned saved {
+    every io.Folder.read(_, _, _) returned saved {
       not (json.spells(saved, window) and window.is_in_range()) or (succeeds and result == window)
     }
   }
 
-  file = @file(window_file_name).display()
-  saved = io.read(@file(window_file_name)) catch io.Error { reason: :missing, .. } {
+  file = @window_file()
+  opened = @open()
+  saved = opened.read(window_file_name) catch io.Error { reason: :missing, .. } {
     if not @has_stream() { return none }
     fail DamagedWindow { file, reason: "it's missing, but the folder has a playlist or a segment" }
   }
@@ -71,28 +100,32 @@ pub fn Folder.load_window(self) -> Window? {
 
 // Whether a new stream would reuse segment numbers here. Parts don't count, as the hint skips them.
 fn Folder.has_stream(self) -> Bool {
-  io.exists(@file(playlist.file_name))
-    or @media_files().any(file => file is :segment(_) and @size_of(file) is not none)
+  opened = @open()
+  opened.exists(playlist.file_name)
+    or media_files_in(opened).any(file => file is :segment(_) and size_of(opened, file) is not none)
 }
 
 // Fails if this window, or any file that publishing it would save, is bound to be refused.
 pub fn Folder.check_can_publish(self, window: Window) {
+  claim never uses files except [Folder.open, io.Folder.save_with]
+
   @check_range(window)
-  rehearse_save(@file(window_file_name))
-  rehearse_save(@file(playlist.file_name))
+  for name in [window_file_name, playlist.file_name] {
+    @open().save_with(name, fill: _ => fail Abandoned {}) catch Abandoned(_) {}
+  }
 }
 
 // Saving checks this too, so the packager never saves a window that it would refuse to load.
 fn Folder.check_range(self, window: Window) {
   if not window.is_in_range() {
-    fail DamagedWindow {
-      file: @file(window_file_name).display(),
-      reason: "a number is out of range",
-    }
+    fail DamagedWindow { file: @window_file(), reason: "a number is out of range" }
   }
 }
 
-fn Folder.file(self, name: Str) -> Path { "{@path}/{name}" }
+fn Folder.window_file(self) -> Text {
+  path: Path = "{@path}/{window_file_name}"
+  path.display()
+}
 
 // Replaces the playlist, and then removes the files that have expired.
 //
@@ -102,21 +135,22 @@ fn Folder.file(self, name: Str) -> Path { "{@path}/{name}" }
 pub fn Folder.publish(self, window: Window) {
   claim never uses files except [
     files.read,
+    Folder.open,
     Folder.save_window,
     Folder.save_playlist,
-    Folder.remove,
+    remove,
   ]
   claim if succeeds { Folder.save_playlist(self, window) returned _ }
 
-  claim before Folder.remove(folder, file) {
-    folder == self
+  claim before remove(from, file) {
+    @has_opened(from)
       and Folder.save_playlist(self, window) returned _
       and not window.hints_at(file)
       and not window.lists(file)
   }
 
   // No player is sent to a file that's gone.
-  claim before Folder.remove(_, file) {
+  claim before remove(_, file) {
     every Folder.save_playlist(_, _, others) returned _ {
       not playlist.names(playlist.of_window(window, others).bytes, file)
     }
@@ -124,10 +158,10 @@ pub fn Folder.publish(self, window: Window) {
 
   // A later run knows of every number that a player has seen, however this one ends.
   claim before Folder.save_playlist(folder, shown) {
-    folder == self and shown == window and Folder.save_window(self, window) returned _
+    identical(folder, self) and shown == window and Folder.save_window(self, window) returned _
   }
 
-  claim before Folder.save_window(folder, saved) { folder == self and saved == window }
+  claim before Folder.save_window(folder, saved) { identical(folder, self) and saved == window }
 
   // The others only hear of an edge once it's on disk, and this playlist only reports what it
   // heard.
@@ -141,75 +175,85 @@ pub fn Folder.publish(self, window: Window) {
     last Edges.reports_for(@name) returned heard and others == heard
   }
 
-  // A save can take a while, so each step checks the folder again.
-  @root.check_is_ours()
+  // A save can take a while, so each step opens the folder again, which checks it.
   @save_window(window)
-  @root.check_is_ours()
   @save_playlist(window, Edges.reports_for(@name))
-  @root.check_is_ours()
+  opened = @open()
   if window.limits.is_switchable { Edges.record(@name, window.live_edge()) }
-  for file in @media_files() {
-    if window.has_expired(file) { @remove(file) }
+  for file in media_files_in(opened) {
+    if window.has_expired(file) { remove(opened, file) }
   }
 }
 
 fn Folder.save_window(self, window: Window) {
-  claim never uses files except [io.save]
-  claim before io.save(path, saved, _) {
-    path == @file("window.json") and json.spells(saved, window) and window.is_in_range()
+  claim never uses files except [Folder.open, io.Folder.save]
+  claim before io.Folder.save(into, name, saved) {
+    @has_opened(into)
+      and name == "window.json"
+      and json.spells(saved, window)
+      and window.is_in_range()
   }
 
-  claim if succeeds { io.save(durable: true) returned _ }
+  claim if succeeds { io.Folder.save(durable: true) returned _ }
 
   @check_range(window)
-  io.save(@file(window_file_name), json.encode(window))
+  @open().save(window_file_name, json.encode(window))
 }
 
 fn Folder.save_playlist(self, window: Window, others: [Report]) {
-  claim never uses files except [io.save]
-  claim before io.save(path, saved, _) {
-    path == @file("playlist.m3u8") and saved == playlist.of_window(window, others).bytes
+  claim never uses files except [Folder.open, io.Folder.save]
+  claim before io.Folder.save(into, name, saved) {
+    @has_opened(into)
+      and name == "playlist.m3u8"
+      and saved == playlist.of_window(window, others).bytes
   }
 
-  claim if succeeds { io.save(durable: true) returned _ }
+  claim if succeeds { io.Folder.save(durable: true) returned _ }
 
-  io.save(@file(playlist.file_name), playlist.of_window(window, others))
+  @open().save(playlist.file_name, playlist.of_window(window, others))
 }
 
 // These include files that a segmenter wrote and never announced.
-pub fn Folder.media_files(self) -> List<MediaFile> {
-  io.list_names(@path).filter_map(name => MediaFile.of_name(name))
+pub fn Folder.media_files(self) -> List<MediaFile> { media_files_in(@open()) }
+
+fn media_files_in(opened: io.Folder) -> List<MediaFile> {
+  opened.list_names().filter_map(name => MediaFile.of_name(name))
 }
 
 const files_per_turn = 1000
 
 // The media files with their sizes.
 pub fn Folder.measure(self) -> List<StoredFile> {
+  opened = @open()
   var files = List<StoredFile>()
-  for index, file in @media_files() {
+  for index, file in media_files_in(opened) {
     // Each lookup blocks the other renditions, and a long window has many.
     if index % files_per_turn == files_per_turn - 1 { _ = tasks.sleep(0s) }
-    if @size_of(file) is some(bytes) { files.push(StoredFile { file, bytes }) }
+    if size_of(opened, file) is some(bytes) { files.push(StoredFile { file, bytes }) }
   }
 
-  // Otherwise those may be another packager's files.
-  @root.check_is_ours()
   files
 }
 
 // A link or a folder isn't a media file, whatever its name.
-fn Folder.size_of(self, file: MediaFile) -> Int? {
-  details = try file_details.metadata(@file(file.name()), follow: false)
+fn size_of(opened: io.Folder, file: MediaFile) -> Int? {
+  details = try file_details.metadata_in(opened, file.name())
   if details.kind is :file { details.size } else { none }
 }
 
 // A file that stays does players no harm, and the next publish tries it again.
-fn Folder.remove(self, file: MediaFile) {
-  claim never uses files except [io.remove]
-  claim before io.remove(path, _) { path == @file(file.name()) }
+fn remove(opened: io.Folder, file: MediaFile) {
+  claim never uses files except [io.Folder.remove]
+  claim before io.Folder.remove(from, name, _) { identical(from, opened) and name == file.name() }
 
-  io.remove(@file(file.name()), durable: false) catch e {
+  opened.remove(file.name(), durable: false) catch e {
     if e.reason is :canceled { return }
     logging.warn("can't remove an expired file", [("error", "{e}")])
+  }
+}
+
+spec fn Folder.has_opened(self, opened: io.Folder) -> Bool {
+  any Root.open_folder(_, name, lock) returned found {
+    name == @name and @lock is some(held) and identical(lock, held) and identical(found, opened)
   }
 }

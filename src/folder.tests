@@ -1,4 +1,5 @@
 import system { FakeDisk, FakeLog }
+import unix { FileInfo }
 import ./samples { add_segments, tell, window_after }
 import ./window { Limits }
 
@@ -7,8 +8,8 @@ with Fs, Disk, FileInfo, FileControl = FakeDisk.new(),
   Edges = reports.SavedEdges.new(["hd", "sd"])
 
 fn folder_with(names: [Str]) -> Folder {
-  (out, _lock) = Root.lock("live")
-  out.make_folders(["hd"])
+  (out, _lock) = Root.lock("live", ["hd"])
+  out.make_folders()
   for name in names { io.save("live/hd/{name}", "media") }
   Folder.new(out, "hd")
 }
@@ -94,35 +95,25 @@ test "the files in a folder that has taken the place of --out aren't measured" {
   folder = folder_with([])
   io.rename("live", "yesterday")
   Fs.files["live/hd/part-0.ts"] = [1]
-  expect folder.measure() fails root.Replaced {}
+  expect folder.measure() fails Replaced.out
 }
 
-// Puts a link to sd in place of hd's folder, just before one of the steps of a save or a removal.
-type LinkMaker { steps_left: Int }
+// Puts live/link in place of hd's folder, just after one of the checks of what has been opened.
+type LinkMaker { checks_left: Int }
 
-fn LinkMaker.count_step(edit self) {
-  @steps_left -= 1
-  if @steps_left == 0 {
-    link_hd_to_sd() catch e { panic("the fake disk allows that: {e}") }
-  }
-}
+LinkMaker is FileInfo {
+  forward stat, id_of, open_parent, read_folder, read_names, read_link_in, disk_space, get_attribute
+  forward read_attributes, check_access, has_writer_in, real_path_of, take_cause, forget_causes
+  forward are_new_files_private
 
-fn link_hd_to_sd() {
-  io.rename("live/hd", "live/old")
-  file_details.make_symlink("sd", "live/hd")
-}
+  fn stat_of(edit self, file: system.OpenFile) -> FileInfo.stat_of {
+    @checks_left -= 1
+    if @checks_left == 0 {
+      _ = Fs.rename(:path("live/hd"), :path("live/old"))
+      _ = Fs.rename(:path("live/link"), :path("live/hd"))
+    }
 
-LinkMaker is Fs {
-  forward read, write, list, list_with_stat, stat_path, prefetch, mkdir, mkdir_above, rename
-
-  fn begin(edit self) -> Fs.begin {
-    @count_step()
-    Fs.begin()
-  }
-
-  fn remove(edit self, at: system.At) -> Fs.remove {
-    @count_step()
-    Fs.remove(at)
+    FileInfo.stat_of(file)
   }
 }
 
@@ -130,10 +121,11 @@ test "a link that's made in the middle of a publish leads nothing into the other
   names = ["segment-0.ts", "segment-1.ts", "playlist.m3u8", "window.json"]
   folder = folder_with(names)
   for name in names { Fs.files["live/sd/{name}"] = copy "sd's".bytes }
+  file_details.make_symlink("sd", "live/link")
   var window = window_after([], capacity: 1)
   add_segments(edit window, 3)
 
-  with Fs = LinkMaker { steps_left: each(1..=4) } {
+  with FileInfo = LinkMaker { checks_left: each(1..=3) } {
     folder.publish(window) catch _ {}
   }
 

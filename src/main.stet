@@ -25,8 +25,10 @@ claim never uses files except [
   files.read,
   io.make_folders,
   io.lock,
-  folder.rehearse_save,
+  Root.open_folder,
+  folder.check_can_save_index,
   folder.save_index,
+  folder.Folder.check_can_publish,
   folder.Folder.publish,
   exec.check_exists,
   exec.start,
@@ -108,16 +110,15 @@ fn serve(options: Options) {
   }
 
   settings = options.settings(dates.now())
-  (out, _lock) = Root.lock(options.out.path())
   renditions = options.renditions.map(((name, bandwidth)) => Rendition { name, bandwidth })
   names = renditions.map(each => copy each.name)
+  (out, _lock) = Root.lock(options.out.path(), names)
   for name in names {
     job = Job { name, folder: out.path_of(name), first_segment: 0, first_part: 0 }
     segmenter.check_exists(settings.program, job)
   }
 
-  out.make_folders(names)
-  _folder_locks = names.map(name => out.lock_folder(name))
+  out.make_folders()
   prepared = names.map(name => supervisor.prepare(out, name, settings))
   folder.check_can_save_index(out.path)
 

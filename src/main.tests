@@ -640,7 +640,7 @@ test "a window whose numbers have run out isn't saved" {
   )
   expect run_for(3s) == 0 and listing() == "gap.ts part-72057594037927936.ts"
   expect logged("can't publish").first() is some(record) and record.contains("out of range")
-  (out, _lock) = Root.lock("live")
+  (out, _lock) = Root.lock("live", ["hd"])
   expect folder.Folder.new(out, "hd").load_window()?.next_part == 72_057_594_037_927_936
 }
 
@@ -1620,8 +1620,10 @@ test "a rendition that's linked to another's folder leaves it alone, and waits f
   )
 
   expect seen == undisturbed and messages_about("sd") == ["started", "started"]
+
+  // One is for the start that was due at 12 s, and the rest are for a save each second from then.
   expect logged("can't publish")
-    == List.filled(11, `,"error":"the folder is also rendition \"sd\"'s","rendition":"hd"}`)
+    == List.filled(12, `,"error":"the folder is also rendition sd's","rendition":"hd"}`)
   expect starts("hd")[3..] == ["4 4"] and listing("hd").ends_with("gap.ts part-5.ts")
 }
 
@@ -1670,4 +1672,42 @@ test "a rendition stays out of another's folder, whatever it's doing when the li
   )
 
   expect messages_about("sd") == ["started"] and logged("can't measure the folder").is_empty()
+}
+
+test "a new, empty folder is used at once, and one with another stream only after a gap" {
+  script(steady(9))
+  script([])
+  has_stream = each(false, true)
+  run_while(3.2s, () => {
+    _ = tasks.sleep(700ms)
+    io.rename("live/hd", "live/old")
+    io.make_folders("live/hd")
+    if has_stream {
+      for name in ["window.json", "part-7.ts"] { put_file("hd/{name}", 1) }
+    }
+  })
+
+  expect starts() == if has_stream { ["0 0", "2 8"] } else { ["0 0"] }
+  expect listing().ends_with(if has_stream { "gap.ts part-8.ts" } else { "segment-2.ts part-6.ts" })
+}
+
+test "two renditions whose folders are swapped both carry on after a gap" {
+  for name in ["a", "b"] {
+    script(steady(9), name)
+    script([], name)
+  }
+
+  _ = tasks.all(
+    () => {
+      _ = tasks.sleep(700ms)
+      for (from, to) in [("a", "x"), ("b", "a"), ("x", "b")] {
+        io.rename("live/{from}", "live/{to}")
+      }
+    },
+    () => run_for(4s, "-r a=1 -r b=1"),
+  )
+
+  for name in ["a", "b"] {
+    expect starts(name).size == 2 and listing(name).contains("gap.ts")
+  }
 }

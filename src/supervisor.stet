@@ -42,7 +42,7 @@ pub fn prepare(root: Root, name: Name, settings: Settings) -> Prepared {
     window = result.supervisor.window
     result.supervisor.settings.limits == settings.limits
       and any Folder.load_window(from) returned loaded {
-        from == result.supervisor.folder
+        identical(from, result.supervisor.folder)
           and if loaded is some(saved) {
             window.follows(saved)
               and window.next_part > saved.next_part
@@ -74,7 +74,7 @@ pub fn Supervisor.open(take prepared: Prepared) -> Supervisor {
   // It carries on from the prepared window, and lists nothing more.
   spec first = (old prepared).supervisor
   claim before Folder.publish(folder, window) {
-    folder == first.folder
+    identical(folder, first.folder)
       and window.limits == first.settings.limits
       and window.follows(first.window)
       and every part in window.parts { first.window.parts.has(part) }
@@ -101,7 +101,9 @@ pub fn Supervisor.open(take prepared: Prepared) -> Supervisor {
 pub fn Supervisor.run(edit self) {
   // Every playlist carries on from the ones before it, and only adds what a segmenter announced.
   claim before Folder.publish(folder, window) {
-    folder == old @folder and window.limits == old @settings.limits and window.follows(old @window)
+    folder.is_same_as(old @folder)
+      and window.limits == old @settings.limits
+      and window.follows(old @window)
   }
 
   claim before Folder.publish(_, window) { adds_only_what_was_read(window, old @window) }
@@ -110,7 +112,7 @@ pub fn Supervisor.run(edit self) {
   // A segmenter starts from the numbers that the playlist hints at, and a restart comes after a
   // gap.
   claim before Segmenter.start(_, job) {
-    if Segmenter.start called {
+    if Segmenter.start called or Folder.publish called {
       last Folder.publish(_, shown) returned _
         and starts_at_hint(job, shown)
         and shown.ends_with_gap()
@@ -125,7 +127,7 @@ pub fn Supervisor.run(edit self) {
       invariant @continues(old self)
       invariant adds_only_what_was_read(@window, old @window)
       invariant follows_all_published(@window)
-      invariant if Segmenter.start called {
+      invariant if Segmenter.start called or Folder.publish called {
         last Folder.publish(_, shown) returned _ and shown == @window and @window.ends_with_gap()
       } else {
         @window == old @window
@@ -148,6 +150,10 @@ pub fn Supervisor.run(edit self) {
 // Returns once the segmenter is gone, so two never write to the folder at the same time.
 fn Supervisor.run_segmenter(edit self, restarts: Int) {
   claim after Segmenter.start(_, _) returned _ { Segmenter.stop called }
+  claim before Segmenter.start(_, _) { Folder.relock_for_segmenter returned _ }
+
+  // The folder may have been replaced during the wait for this start.
+  @folder.relock_for_segmenter() catch e { return log_failure("can't publish", "{e}") }
 
   var process = Segmenter.start(@settings.program, @job())
   logging.log(:info, if restarts == 0 { "started" } else { "restarted" }, numbers: [
@@ -174,7 +180,7 @@ fn Supervisor.job(self) -> Job {
 fn Supervisor.follow(edit self, edit process: Segmenter) {
   claim adds_only_what_was_read(@window, old @window) and follows_all_published(@window)
   claim before Folder.publish(folder, window) {
-    folder == old @folder
+    folder.is_same_as(old @folder)
       and window.limits == old @settings.limits
       and window.follows(old @window)
       and adds_only_what_was_read(window, old @window)
@@ -195,11 +201,9 @@ fn Supervisor.follow(edit self, edit process: Segmenter) {
     }
 
     if has_announced {
-      @apply_cap()
-
       // Nothing can expire until a playlist is saved, so a segmenter that ran on would fill the
       // disk.
-      @folder.publish(@window) catch e { return log_failure("can't publish", "{e}") }
+      @publish_announced() catch e { return log_failure("can't publish", "{e}") }
 
       // Counting from after the save keeps a slow disk from being taken for a stall.
       deadline = Clock.monotonic() + @settings.stall_after
@@ -260,7 +264,7 @@ fn Supervisor.publish_gap(edit self) -> Bool {
 
   claim adds_only_what_was_read(@window, old @window) and follows_all_published(@window)
   claim before Folder.publish(folder, window) {
-    folder == old @folder
+    folder.is_same_as(old @folder)
       and window.limits == old @settings.limits
       and window.follows(old @window)
       and adds_only_what_was_read(window, old @window)
@@ -285,7 +289,14 @@ fn Supervisor.publish_gap(edit self) -> Bool {
   }
 }
 
+fn Supervisor.publish_announced(edit self) {
+  @folder.relock_for_segmenter()
+  @apply_cap()
+  @folder.publish(@window)
+}
+
 fn Supervisor.publish_between_segmenters(edit self) {
+  _ = @folder.relock()
   @skip_parts_on_disk()
   @apply_cap()
   @folder.publish(@window)
@@ -305,7 +316,7 @@ fn Supervisor.apply_cap(edit self) {
   // The window only changes if this rendition's own files are over the cap.
   claim identical(self, old self)
     or any Folder.measure(measured) returned files {
-      measured == @folder
+      identical(measured, @folder)
         and @settings.max_bytes is some(max_bytes)
         and cap.use_of(old @window, files) > max_bytes
     }
@@ -352,7 +363,7 @@ fn describe(status: exec.ExitStatus) -> LogLine {
 }
 
 spec fn Supervisor.continues(self, earlier: Supervisor) -> Bool {
-  @folder == earlier.folder
+  @folder.is_same_as(earlier.folder)
     and @settings.limits == earlier.settings.limits
     and @window.follows(earlier.window)
 }
