@@ -1711,3 +1711,35 @@ test "two renditions whose folders are swapped both carry on after a gap" {
     expect starts(name).size == 2 and listing(name).contains("gap.ts")
   }
 }
+
+// The rest are about pauses of the packager.
+
+// The steps of a segmenter that prints this many lines of 100 bytes on standard error, ten times a
+// second for 20 s, and announces a part each second until it has made that many.
+fn noisy(lines: Int, parts: Int) -> List<ScriptStep> {
+  noise = "{"x".repeat(99)}\n".repeat(lines)
+  var steps = List<ScriptStep>()
+  for second in 0..20 {
+    if second < parts {
+      steps.push(:stdout("part {second} 1\n"))
+      if second % 4 == 3 { steps.push(:stdout("segment {second / 4}\n")) }
+    }
+
+    for _ in 0..10 { steps.append([:stderr(noise), :sleep(100ms)]) }
+  }
+
+  steps
+}
+
+// Holds up every task, as SIGSTOP does.
+fn pause(after: Duration, length: Duration) {
+  _ = tasks.sleep(after)
+  Sim.delay(length.ms())
+}
+
+test "a pause isn't taken for a stall, though the segmenter was waiting for its pipe" {
+  script(noisy(lines: 100, parts: 20))
+  _ = tasks.all(() => pause(after: 1.2s, length: 6s), () => run_with_defaults(15.2s, "-r hd=1"))
+  expect messages().filter(message => not message.contains("segmenter output")) == ["started"]
+  expect listing().ends_with("segment-1.ts part-8.ts part-9.ts part-10.ts")
+}
