@@ -1714,12 +1714,11 @@ test "two renditions whose folders are swapped both carry on after a gap" {
 
 // The rest are about pauses of the packager.
 
-// The steps of a segmenter that prints this many lines of 100 bytes on standard error, ten times a
-// second for 20 s, and announces a part each second until it has made that many.
-fn noisy(lines: Int, parts: Int) -> List<ScriptStep> {
-  noise = "{"x".repeat(99)}\n".repeat(lines)
+// The steps of a segmenter that prints the noise on standard error ten times a second for 25 s, and
+// announces a part each second until it has made that many.
+fn noisy(noise: Str, parts: Int) -> List<ScriptStep> {
   var steps = List<ScriptStep>()
-  for second in 0..20 {
+  for second in 0..25 {
     if second < parts {
       steps.push(:stdout("part {second} 1\n"))
       if second % 4 == 3 { steps.push(:stdout("segment {second / 4}\n")) }
@@ -1738,8 +1737,50 @@ fn pause(after: Duration, length: Duration) {
 }
 
 test "a pause isn't taken for a stall, though the segmenter was waiting for its pipe" {
-  script(noisy(lines: 100, parts: 20))
+  script(noisy("{"x".repeat(99)}\n".repeat(100), parts: 20))
   _ = tasks.all(() => pause(after: 1.2s, length: 6s), () => run_with_defaults(15.2s, "-r hd=1"))
   expect messages().filter(message => not message.contains("segmenter output")) == ["started"]
   expect listing().ends_with("segment-1.ts part-8.ts part-9.ts part-10.ts")
+}
+
+// For each tenth of a second. The most is more than a pipe holds.
+fn any_noise() -> Text { "{"x".repeat(each(0, 10_000, 70_000))}\n" }
+
+test "no pause restarts a sound segmenter, however much it prints" {
+  script(noisy(any_noise(), parts: 25))
+  after = each(50ms, 1.2s, 1.95s)
+
+  // These end before, just before and after the time when a stall would be due.
+  length = each(1s, 4s, 4.7s, 7s)
+  _ = tasks.all(
+    () => {
+      for _ in 0..2 { pause(after, length) }
+    },
+    () => run_with_defaults((after + length) * 2 + 6s, "-r hd=1"),
+  )
+
+  expect starts() == ["0 0"] and logged("stalled").is_empty() and logged("gap").is_empty()
+}
+
+test "a real stall is noticed in time, however long the pause and however much is printed" {
+  script(noisy(any_noise(), parts: 1))
+  script([])
+  after = each(50ms, 1.2s, 4.9s)
+  length = each(0s, 1s, 6s, 1m)
+  _ = tasks.all(
+    () => {
+      pause(after, length)
+      if length == 0s {
+        _ = tasks.sleep(4.99s - after)
+        expect logged("stalled").is_empty()
+        _ = tasks.sleep(20ms)
+      } else {
+        _ = tasks.sleep(5s)
+      }
+
+      expect logged("stalled").size == 1
+      expect starts() == ["0 0", "1 2"] and listing() == "part-0.ts gap.ts part-2.ts"
+    },
+    () => run_with_defaults(length + 5.1s + if length == 0s { 0s } else { after }, "-r hd=1"),
+  )
 }
