@@ -23,6 +23,7 @@
 - A segmenter is also restarted, after a gap, if it exits with any code, or if an announcement is garbled, out of order, over a target or of a segment with no parts. Nothing that it prints from then on is used. A line such as `segment muxer ready` on standard output is a garbled announcement.
 - A segment can have one part for each millisecond that it may last, which is 4,500 with the default target. One more is refused, like a part that's over a target.
 - Only an accepted announcement puts off a stall. Other output goes to the log, where a line is cut after 1,000 bytes, and one of over 64 KB, counting its ending, is skipped. A last line with no line ending is logged, and isn't an announcement. What a segmenter prints once it has been told to stop may be missing from the log. So may standard output that follows a refused announcement, or hasn't been read by then.
+- A pause is any time in which none of the packager's work can run, as under SIGSTOP or in a call that blocks. Up to 0.2 s of each counts toward a stall, and the silence before and after it adds up. Time spent logging a segmenter's output counts in full.
 - On standard error, a CR LF is one ending even if its two bytes arrive at different times, and it counts as one byte. Each line is logged without waiting for more output, even an empty one.
 - The packager never waits for its log. Up to 256 KB of each segmenter's output can be waiting to be written, and as much of the packager's own records about each rendition. Further lines are dropped, and a later record says how many. What's still waiting a second after the packager has stopped is lost. So are lines whose write fails, as on a full disk, and neither is counted.
 - A segmenter is stopped by SIGTERM, and by SIGKILL a second later, along with all that it started.

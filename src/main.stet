@@ -18,6 +18,7 @@ import ./reports { Edges, SavedEdges }
 import ./root { InUse, Replaced, Root, SharedFolder }
 import ./segmenter { Job }
 import ./supervisor { Settings, Supervisor }
+import ./uptime { Stopwatch, Uptime }
 import ./window { Capacity, Limits }
 
 // The claims on `publish` cover every change that the packager itself makes to a rendition's files.
@@ -122,11 +123,14 @@ fn serve(options: Options) {
   prepared = names.map(name => supervisor.prepare(out, name, settings))
   folder.check_can_save_index(out.path)
 
-  with Edges = SavedEdges.new(names) {
+  with Edges = SavedEdges.new(names), Uptime = Stopwatch.new() {
     var supervisors = List<Supervisor>()
     for each in take prepared { supervisors.push(Supervisor.open(each)) }
     folder.save_index(out.path, renditions)
-    tasks.each(edit supervisors, (_, edit each) => each.run())
+    tasks.cancel_when(
+      () => tasks.each(edit supervisors, (_, edit each) => each.run()),
+      uptime.keep_ticking,
+    )
   }
 }
 

@@ -11,6 +11,7 @@ import ./media { Announcement, Number }
 import ./playlist { Name }
 import ./root { Root }
 import ./segmenter { CannotStart, Job, Segmenter }
+import ./uptime { Uptime }
 import ./window { Limits, Window }
 
 pub data Settings {
@@ -187,12 +188,12 @@ fn Supervisor.follow(edit self, edit process: Segmenter) {
       and follows_all_published(window)
   }
 
-  var deadline = Clock.monotonic() + @settings.stall_after
+  var deadline = Uptime.read() + @settings.stall_after
   loop {
     invariant @continues(old self)
     invariant adds_only_what_was_read(@window, old @window) and follows_all_published(@window)
 
-    time_left = max(deadline - Clock.monotonic(), 0s)
+    time_left = max(deadline - Uptime.read(), 0s)
     output = tasks.limit_waits(time_left, () => process.read())
     if tasks.is_canceled() { return }
 
@@ -206,7 +207,7 @@ fn Supervisor.follow(edit self, edit process: Segmenter) {
       @publish_announced() catch e { return log_failure("can't publish", "{e}") }
 
       // Counting from after the save keeps a slow disk from being taken for a stall.
-      deadline = Clock.monotonic() + @settings.stall_after
+      deadline = Uptime.read() + @settings.stall_after
     }
 
     if output.exit is some(status) {
