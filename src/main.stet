@@ -114,10 +114,10 @@ fn serve(options: Options) {
   renditions = options.renditions.map(((name, bandwidth)) => Rendition { name, bandwidth })
   names = renditions.map(each => copy each.name)
   (out, _lock) = Root.lock(options.out.path(), names)
-  for name in names {
-    job = Job { name, folder: out.path_of(name), first_segment: 0, first_part: 0 }
-    segmenter.check_exists(settings.program, job)
-  }
+
+  // Every job runs the same program, so any will do.
+  job = Job { name: names[0], folder: out.path_of(names[0]), first_segment: 0, first_part: 0 }
+  segmenter.check_exists(settings.program, job)
 
   out.make_folders()
   prepared = names.map(name => supervisor.prepare(out, name, settings))

@@ -6,7 +6,7 @@ import io
 import system
 import ./playlist { Name }
 
-pub type Root { pub readonly path: Path, names: List<Name>, locked: Identity }
+pub type Root { pub readonly path: Path, names: Frozen<List<Name>>, locked: Identity }
 
 data Identity { device: Int, inode: Int }
 
@@ -35,7 +35,7 @@ pub Replaced is Shown {
 pub fn Root.lock(path: Path, names: [Name]) -> (Root, io.Lock) {
   io.make_folders(path)
   lock = lock_at_once(path)
-  (Root { path, names, locked: identity_of(lock.file) }, lock)
+  (Root { path, names: Frozen.of(copy names), locked: identity_of(lock.file) }, lock)
 }
 
 // Fails if the path no longer leads to the locked folder. Another packager may be using the one
