@@ -15,7 +15,8 @@ eventually() {
 }
 
 start() {
-  "$PROGRAM" --out live --stall-after 1m "$@" 2> log &
+  : > log
+  "$PROGRAM" --out live --stall-after 1m "$@" 2>> log &
   packager=$!
   trap 'kill $packager 2> /dev/null || :' EXIT
 }

@@ -17,7 +17,8 @@ eventually() {
 }
 
 start() {
-  "$PROGRAM" --out live --switchable --part-target 500ms --segment-target 2s "$@" 2> log &
+  : > log
+  "$PROGRAM" --out live --switchable --part-target 500ms --segment-target 2s "$@" 2>> log &
   packager=$!
   trap 'kill $packager 2> /dev/null || :' EXIT
 }
