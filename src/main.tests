@@ -10,8 +10,6 @@ import system { Disks, FakeDisk, FakeEnv, FakeLog }
 import ./log_writer { LogStream }
 import ./samples { noon }
 
-const usual = "--out live --segmenter cut --window 2 --part-target 500ms --segment-target 2s"
-
 with Env = FakeEnv { vars: Map(), arguments: [] },
   Fs, Disk, Disks, FileInfo, FileControl = FakeDisk.new(),
   Exec, Scripts = FakeExec.new(),
@@ -32,18 +30,26 @@ LogReader is LogStream {
   }
 }
 
-// Runs the packager for that long, and returns its exit code.
-fn run_command(time: Duration, arguments: Str) -> u8 {
-  Env.arguments = arguments.words().map(word => copy word)
+// A command line that leaves the window, the targets and the stall limit at their defaults.
+fn defaults(options: Str = "-r hd=1") -> Text { "--out live --segmenter cut {options}" }
+
+// A command line whose window slides sooner.
+fn short_targets(options: Str = "-r hd=1") -> Text {
+  defaults("--window 2 --part-target 500ms --segment-target 2s {options}")
+}
+
+// Runs the packager for at most that long, and returns its exit code.
+fn run_command(time: Duration, command: Str) -> u8 {
+  Env.arguments = command.words().map(word => copy word)
   tasks.cancel_when(() => main(), () => { _ = tasks.sleep(time) })
 }
 
-fn run_for(time: Duration, options: Str = "-r hd=3000000") -> u8 {
-  run_command(time, "{usual} {options}")
-}
+// The same, for a run that has to succeed.
+fn run_for(time: Duration, command: Str) { expect run_command(time, command) == 0 }
 
-fn run_while<E>(time: Duration, meanwhile: fn() fails E) {
-  _ = tasks.all(meanwhile, () => run_for(time))
+// Does something else during such a run, and returns its result once both have ended.
+fn run_while<R, E>(time: Duration, command: Str, meanwhile: fn() -> R fails E) -> R {
+  tasks.all(meanwhile, () => run_for(time, command)).0
 }
 
 // Has the rendition's next segmenter take these steps, and then hang.
@@ -91,7 +97,7 @@ fn logged(message: Str) -> List<Text> {
 test "each rendition gets its own segmenter and playlist, and they run at the same time" {
   script(steady(9), "hd")
   script([:sleep(1s)] + steady(9), "sd")
-  expect run_for(3.7s, "-r hd=3000000 -r sd=800000") == 0
+  run_for(3.7s, short_targets("-r hd=3000000 -r sd=800000"))
 
   expect Exec.calls.map(call => call.join(" ")) == ["cut hd ./live/hd 0 0", "cut sd ./live/sd 0 0"]
   expect listing("hd")
@@ -103,7 +109,7 @@ test "each rendition gets its own segmenter and playlist, and they run at the sa
 
 test "a part isn't listed until its whole line has come, even if its file is there" {
   script([:stdout("part 0 0.5\r\npar"), :sleep(1s), :stdout("t 1 0.5\npart 2 0.5")])
-  run_while(2s, () => {
+  run_while(2s, short_targets(), () => {
     _ = tasks.sleep(500ms)
     Fs.files["live/hd/part-2.ts"] = []
   })
@@ -145,7 +151,7 @@ test "an announcement is read before any playlist that lists it is written" (bur
   }
 
   script(steps + [:stdout(output[sent..])])
-  _ = run_for(2s)
+  run_for(2s, short_targets())
 
   expect before Disk.write_at(_, _, written) {
     lists_only_announced(written, output[..bytes_read()])
@@ -156,7 +162,7 @@ test "an announcement is read before any playlist that lists it is written" (bur
 
 test "whatever else a segmenter prints goes to the log" {
   script([:stdout("hello\n{"x".repeat(70_000)}\npart 0 0.5\n"), :stderr("no audio\n")])
-  _ = run_for(1s)
+  run_for(1s, short_targets())
   expect listing() == "part-0.ts part-1.ts"
   expect logged("segmenter output").sorted()
     == [`,"line":"hello","rendition":"hd"}`, `,"line":"no audio","rendition":"hd"}`]
@@ -179,16 +185,13 @@ test "a flood doesn't hold up another rendition, however slow the log is"
   script(flood(2), "noisy")
   script(steady(9), "hd")
   began = Clock.monotonic()
-  _ = tasks.all(
-    () => {
-      _ = tasks.sleep(250ms)
-      for hinted in 0..8 {
-        expect listing().ends_with("part-{hinted}.ts")
-        _ = tasks.sleep(500ms)
-      }
-    },
-    () => run_for(4s, "-r hd=1 -r noisy=1"),
-  )
+  run_while(4s, short_targets("-r hd=1 -r noisy=1"), () => {
+    _ = tasks.sleep(250ms)
+    for hinted in 0..8 {
+      expect listing().ends_with("part-{hinted}.ts")
+      _ = tasks.sleep(500ms)
+    }
+  })
 
   // Nothing went by the call that blocks, and the log didn't keep the packager from ending.
   expect Log.lines.is_empty() and Clock.monotonic() - began < 5.5s
@@ -199,7 +202,7 @@ test "a slow log drops only the flood, and says how much"
   script(flood(1) + [:stdout("part one\n")], "noisy")
   script([], "noisy")
   script([:sleep(100ms), :stderr("no audio\n")] + steady(9), "hd")
-  _ = run_for(4s, "-r hd=1 -r noisy=1")
+  run_for(4s, short_targets("-r hd=1 -r noisy=1"))
 
   output = logged("segmenter output")
   expect output.has(`,"line":"no audio","rendition":"hd"}`)
@@ -217,7 +220,7 @@ test "a log that keeps up gets all of a burst" {
   sim.set_max_delay(0ms)
   lines = "x\n".repeat(5000)
   script([each(ScriptStep.stdout(lines), :stderr(lines))])
-  _ = run_for(1s)
+  run_for(1s, short_targets())
   expect logged("segmenter output").size == 5000
 }
 
@@ -230,7 +233,7 @@ test "a stalled segmenter is restarted after a gap, and the other rendition carr
   script(steady(1) + [:stdout("part 2 0.5\n")], "hd")
   script(steady(9, first_segment: 2, first_part: 4), "hd")
   script(steady(9), "sd")
-  _ = run_for(7.2s, "-r hd=3000000 -r sd=800000")
+  run_for(7.2s, short_targets("-r hd=3000000 -r sd=800000"))
 
   expect starts("hd") == ["0 0", "2 4"] and starts("sd") == ["0 0"]
   expect listing("hd") == "part-2.ts gap.ts part-4.ts part-5.ts segment-2.ts part-6.ts"
@@ -242,7 +245,7 @@ test "a stalled segmenter is restarted after a gap, and the other rendition carr
 
 test "a segmenter that's slow but within the limit isn't restarted" {
   script([:sleep(4.9s), :stdout("part 0 0.5\n"), :sleep(4.9s), :stdout("segment 0\n")])
-  _ = run_for(14s)
+  run_for(14s, short_targets())
   expect starts() == ["0 0"]
 }
 
@@ -266,7 +269,7 @@ HoldUp is Log {
 // "busy". Its log goes to `Log.lines`.
 fn run_held_up(time: Duration) {
   sim.set_max_delay(0ms)  // A fake that takes time never answers a read that has none left.
-  Env.arguments = "{usual} -r hd=1".words().map(word => copy word)
+  Env.arguments = short_targets().words().map(word => copy word)
   options = cli.read<Options>("packager")
   with Log = HoldUp { time: 2s } {
     tasks.cancel_when(() => serve(options), () => { _ = tasks.sleep(time) })
@@ -340,21 +343,21 @@ test "chatter doesn't hide a stall, and nor does ignoring SIGTERM prolong one" {
   }
 
   Exec.register("cut", Script { steps, ignores_signals: true })
-  _ = run_for(6.5s)
+  run_for(6.5s, short_targets())
   expect starts() == ["0 0", "1 1"] and Exec.signals.has(:kill)
 }
 
 test "a stalled segmenter's last words are logged, even with no line ending" {
   script([:stderr("waiting for the camera...")])
   script([])
-  _ = run_for(6s)
+  run_for(6s, short_targets())
   expect logged("segmenter output") == [`,"line":"waiting for the camera...","rendition":"hd"}`]
 }
 
 test "the log cuts a segmenter's line after 1,000 bytes" {
   line = "x".repeat(1000)
   script([:stdout("{line}\n{line}y")])
-  _ = run_for(1s)
+  run_for(1s, short_targets())
   expect logged("segmenter output")
     == ["", "..."].map(cut => ",\"line\":\"{line}{cut}\",\"rendition\":\"hd\"}")
 }
@@ -383,7 +386,7 @@ test "an error that follows progress lines is logged" {
     code: 1,
   })
 
-  _ = run_for(1.9s)
+  run_for(1.9s, short_targets())
 
   expect logged("segmenter output") == (progress + [error]).map(line => output_record(line))
   expect messages().filter(message => message != "segmenter output") == ["started", "exited", "gap"]
@@ -392,7 +395,7 @@ test "an error that follows progress lines is logged" {
 
 test "a line is logged at its CR, and an LF that comes later adds no line" {
   script([:stderr("one\r"), :sleep(1s), :stderr("\ntwo\r\n")])
-  run_while(2s, () => {
+  run_while(2s, short_targets(), () => {
     _ = tasks.sleep(500ms)
     expect logged("segmenter output") == [output_record("one")]
   })
@@ -402,14 +405,14 @@ test "a line is logged at its CR, and an LF that comes later adds no line" {
 
 test "empty lines on standard error are logged, whichever way they end" {
   Exec.register_once("cut", Script { steps: [:stderr("a\r\rb\n\nc\r\r\nd")] })
-  _ = run_for(1s)
+  run_for(1s, short_targets())
   expect logged("segmenter output")
     == ["a", "", "b", "", "c", "", "d"].map(line => output_record(line))
 }
 
 test "the skip of a very long line on standard error stops at its CR" {
   script([:stderr("{"x".repeat(70_000)}\rafter\n")])
-  _ = run_for(1s)
+  run_for(1s, short_targets())
   expect logged("skipped a very long line from the segmenter").size == 1
   expect logged("segmenter output") == [output_record("after")]
 }
@@ -422,13 +425,10 @@ test "a progress line that looks like an announcement lists nothing, and puts of
 
   script(steps)
   script([])
-  _ = tasks.all(
-    () => {
-      _ = tasks.sleep(1.9s)
-      expect logged("stalled").is_empty()
-    },
-    () => run_for(2.2s, "-r hd=1 --stall-after 2s"),
-  )
+  run_while(2.2s, short_targets("-r hd=1 --stall-after 2s"), () => {
+    _ = tasks.sleep(1.9s)
+    expect logged("stalled").is_empty()
+  })
 
   expect logged("segmenter output") == List.filled(4, output_record("part 0 0.5"))
   expect logged("stalled").size == 1 and listing() == "gap.ts part-1.ts"
@@ -436,7 +436,7 @@ test "a progress line that looks like an announcement lists nothing, and puts of
 
 test "a lone CR ends nothing on standard output" {
   script([:stdout("part 0 0.5\rpart 1 0.5\n")])
-  _ = run_for(1s)
+  run_for(1s, short_targets())
   expect logged("refused").size == 1 and listing() == "gap.ts part-1.ts"
 }
 
@@ -492,7 +492,7 @@ test "each line on standard error gets a record, however it ends and wherever th
   }
 
   script(print_with_pauses(pieces))
-  run_while(4s, () => {
+  run_while(4s, short_targets(), () => {
     // The segmenter is still running, so no line has waited for more output or for its end.
     _ = tasks.sleep(3.9s)
     expect records()[1..] == expected
@@ -518,7 +518,7 @@ test "all that a segmenter prints is logged once, however it ends" (
 
   if ending is :exit { Exec.register_once("cut", Script { steps }) } else { script(steps) }
   script([])
-  _ = run_for(if ending is :stall { 6s } else { 1s })
+  run_for(if ending is :stall { 6s } else { 1s }, short_targets())
 
   expected = (output.lines() + errors.lines()).map(line => output_record(line))
   expect logged("segmenter output").sorted() == expected.sorted()
@@ -532,7 +532,7 @@ test "a segmenter that exits is restarted, and its unfinished line isn't used" {
   })
 
   script([])
-  _ = run_for(3s)
+  run_for(3s, short_targets())
   expect starts() == ["0 0", "1 2"] and listing() == "part-0.ts gap.ts part-2.ts"
   expect logged("exited") == [",\"status\":\"exit code {code}\",\"rendition\":\"hd\"}"]
   expect logged("segmenter output")
@@ -541,7 +541,7 @@ test "a segmenter that exits is restarted, and its unfinished line isn't used" {
 
 test "a segmenter that keeps failing adds one gap for each segment target" {
   Exec.register("cut", Script { code: 1 })
-  _ = run_for(7s)
+  run_for(7s, short_targets())
   expect starts() == ["0 0", "1 1", "2 2", "3 3"] and listing() == "gap.ts gap.ts part-4.ts"
 }
 
@@ -549,7 +549,7 @@ test "a bad announcement restarts the segmenter, and nothing after it is used" {
   line = each("part 0 0.5", "part 2 0.5", "part 1 9", "part one", "segment 1")
   script([:stdout("part 0 0.5\n{line}\npart 1 0.5\n")])
   script([])
-  _ = run_for(3s)
+  run_for(3s, short_targets())
   expect starts() == ["0 0", "1 2"] and listing() == "part-0.ts gap.ts part-2.ts"
   expect logged("refused").size == 1
 }
@@ -559,14 +559,14 @@ test "a segmenter whose clock has all but stopped can't make its playlist grow w
   for number in 0..4000 { lines.add("part {number} 0.000001\n") }
   script([:stdout(lines)])
   script([])
-  _ = run_for(3s)
+  run_for(3s, short_targets())
   expect logged("refused").size == 1 and starts() == ["0 0", "1 2501"]
 }
 
 test "the hint skips parts that a stalled segmenter wrote and never announced" {
   script([:stdout("part 0 0.5\n")])
   script([])
-  run_while(6s, () => {
+  run_while(6s, short_targets(), () => {
     _ = tasks.sleep(1s)
     for number in 0..4 { Fs.files["live/hd/part-{number}.ts"] = [] }
   })
@@ -578,7 +578,7 @@ test "a restart that fails is tried again" {
   script([])
   Exec.register_once("cut", Script { runnable: false })
   script([:stdout("part 2 0.5\n")])
-  expect run_for(8s) == 0
+  run_for(8s, short_targets())
   expect listing() == "gap.ts gap.ts part-2.ts part-3.ts"
   expect logged("can't restart the segmenter").size == 1
 }
@@ -586,7 +586,7 @@ test "a restart that fails is tried again" {
 test "while the playlist can't be saved, the segmenter is stopped and the hinted segment is held" {
   script([:stdout("part 0 0.5\n"), :sleep(1s), :stdout("segment 0\npart 1 0.5\nsegment 1\n")])
   script([])
-  run_while(12s, () => {
+  run_while(12s, short_targets(), () => {
     _ = tasks.sleep(500ms)
     for name in ["part-0.ts", "segment-0.ts"] { Fs.files["live/hd/{name}"] = [] }
     Fs.free_bytes = 0
@@ -604,8 +604,8 @@ test "while the playlist can't be saved, the segmenter is stopped and the hinted
 test "the packager's next run carries on after a gap" {
   script(steady(9))
   script(steady(9, first_segment: 2, first_part: 4))
-  _ = run_for(1.7s)
-  _ = run_for(700ms)
+  run_for(1.7s, short_targets())
+  run_for(700ms, short_targets())
   expect starts() == ["0 0", "2 4"] and logged("gap") == [`,"segment":1,"rendition":"hd"}`]
   expect listing() == "part-0.ts part-1.ts segment-0.ts part-2.ts gap.ts part-4.ts part-5.ts"
 }
@@ -615,7 +615,8 @@ test "a stray part with a huge number stops no run" {
   Fs.files[stray] = []
   for run in 0..3 {
     script(steady(9, first_segment: run, first_part: 2 * run))
-    expect run_for(700ms) == 0 and listing().ends_with("part-{2 * run}.ts part-{2 * run + 1}.ts")
+    run_for(700ms, short_targets())
+    expect listing().ends_with("part-{2 * run}.ts part-{2 * run + 1}.ts")
   }
 
   expect Fs.files.has(stray)
@@ -626,9 +627,10 @@ test "the stream goes on from the highest stray that's jumped, and skips parts u
   Fs.files["live/hd/part-{first - 1}.ts"] = []
   script(steady(9, first_part: first))
   script([])
-  expect run_for(700ms) == 0
+  run_for(700ms, short_targets())
   for number in first..first + 4 { Fs.files["live/hd/part-{number}.ts"] = [] }
-  expect run_for(700ms) == 0 and listing() == "part-{first}.ts gap.ts part-{first + 4}.ts"
+  run_for(700ms, short_targets())
+  expect listing() == "part-{first}.ts gap.ts part-{first + 4}.ts"
 }
 
 test "a window whose numbers have run out isn't saved" {
@@ -638,7 +640,8 @@ test "a window whose numbers have run out isn't saved" {
     "live/hd/window.json",
     `{"limits":{"capacity":2,"part_target":0.5,"segment_target":2},"next_part":72057594037927935}`,
   )
-  expect run_for(3s) == 0 and listing() == "gap.ts part-72057594037927936.ts"
+  run_for(3s, short_targets())
+  expect listing() == "gap.ts part-72057594037927936.ts"
   expect logged("can't publish").first() is some(record) and record.contains("out of range")
   (out, _lock) = Root.lock("live", ["hd"])
   expect folder.Folder.new(out, "hd").load_window()?.next_part == 72_057_594_037_927_936
@@ -647,13 +650,13 @@ test "a window whose numbers have run out isn't saved" {
 test "no number that a player has seen is used again, whenever the power fails" {
   script(steady(2))
   Disk.power_loss_after = each(0..76)
-  _ = run_for(2.2s)
+  _ = run_command(2.2s, short_targets())
 
   // The playlist that players last saw may be one that the disk is about to lose.
   seen = files_in(Fs.files.get("live/hd/playlist.m3u8")?.utf8() else "")
   Disk.restart(each(0..4))
   script([])
-  expect run_for(1s) == 0
+  run_for(1s, short_targets())
 
   call = Exec.calls.last() else panic("the second run started a segmenter")
   for name in seen {
@@ -666,7 +669,7 @@ test "no number that a player has seen is used again, whenever the power fails" 
 
 test "a damaged window file stops the packager, and is left as it is" {
   script(steady(9))
-  _ = run_for(1.7s)
+  run_for(1.7s, short_targets())
   saved = io.read_text("live/hd/window.json")
   damaged = each(
     "",
@@ -678,14 +681,14 @@ test "a damaged window file stops the packager, and is left as it is" {
   )
   io.save("live/hd/window.json", damaged)
   script([])
-  expect run_for(1s) == 1 and logged("can't resume").size == 1
+  expect run_command(1s, short_targets()) == 1 and logged("can't resume").size == 1
   expect io.read_text("live/hd/window.json") == damaged and Exec.calls.size == 1
 }
 
 test "SIGTERM stops the segmenters" {
   script(steady(9))
   Signals.after(1.2s, :term)
-  _ = run_for(1m)
+  _ = run_command(1m, short_targets())
   expect Exec.signals.has(:term) and Signals.exit_signal == :term
   expect listing() == "part-0.ts part-1.ts segment-0.ts part-2.ts"
 }
@@ -694,33 +697,31 @@ test "stopping the packager logs no error, whatever it's in the middle of" {
   Exec.register("cut", Script { steps: steady(1), code: 1 })
 
   // By then it has started, published, marked a gap and restarted, unless one of those is held up.
-  simulate(only: [:slow], () => { expect run_for(2.1s) == 0 })
+  simulate(only: [:slow], () => run_for(2.1s, short_targets()))
   expect LogStream.write.calls.all(call => not call.args.lines.contains(`"level":"error"`))
 }
 
 test "a segmenter that can't be started ends the packager" {
   Exec.register("cut", Script { runnable: false })
-  expect run_for(1m) == 1 and logged("can't start the segmenter").size == 1
+  expect run_command(1m, short_targets()) == 1 and logged("can't start the segmenter").size == 1
 }
 
 test "two packagers can't share a folder" {
   script(steady(9))
-  expect tasks.all(
-    () => run_for(2s),
-    () => {
-      _ = tasks.sleep(1s)
-      run_for(1s)
-    },
-  ) == (0, 1)
-  expect Exec.calls.size == 1
+  second_code = run_while(2s, short_targets(), () => {
+    _ = tasks.sleep(1s)
+    run_command(1s, short_targets())
+  })
+
+  expect second_code == 1 and Exec.calls.size == 1
 }
 
 test "a packager whose folder was removed stays out of the next one's" {
   for _ in 0..3 { script(steady(20)) }
-  run_while(9s, () => {
+  run_while(9s, short_targets(), () => {
     _ = tasks.sleep(3.2s)
     io.remove_tree("live")
-    run_while(2s, () => {
+    run_while(2s, short_targets(), () => {
       _ = tasks.sleep(400ms)
       expect listing() == "part-0.ts"
     })
@@ -743,7 +744,7 @@ test "a packager has its folder to itself, whatever became of the one that had t
   for name in ["disk1", "disk2"] { io.make_folders("./{name}") }
   if replacement is :relink { file_details.make_symlink("disk1", "live") }
 
-  run_while(22s, () => {
+  run_while(22s, short_targets(), () => {
     _ = tasks.sleep(100ms * replaced_after)
     match replacement {
       :remove => io.remove_tree("live")
@@ -755,20 +756,17 @@ test "a packager has its folder to itself, whatever became of the one that had t
     }
 
     _ = tasks.sleep(100ms * started_after)
-    _ = tasks.all(
-      () => {
-        // The second packager hears nothing from its segmenter, so nothing may change.
+    run_while(7.5s, short_targets("-r hd=1 --stall-after 1m"), () => {
+      // The second packager hears nothing from its segmenter, so nothing may change.
+      _ = tasks.sleep(100ms)
+      Fs.files["{if replacement is :relink { "disk2" } else { "live" }}/hd/part-0.ts"] = []
+      saved = io.read("live/hd/window.json")
+      for _ in 0..70 {
+        expect listing() == "part-0.ts" and io.exists("live/hd/part-0.ts")
+        expect io.read("live/hd/window.json") == saved
         _ = tasks.sleep(100ms)
-        Fs.files["{if replacement is :relink { "disk2" } else { "live" }}/hd/part-0.ts"] = []
-        saved = io.read("live/hd/window.json")
-        for _ in 0..70 {
-          expect listing() == "part-0.ts" and io.exists("live/hd/part-0.ts")
-          expect io.read("live/hd/window.json") == saved
-          _ = tasks.sleep(100ms)
-        }
-      },
-      () => run_for(7.5s, "-r hd=1 --stall-after 1m"),
-    )
+      }
+    })
   })
 }
 
@@ -782,7 +780,7 @@ test "the packager starts just if each rendition's name leads to a folder of its
   if b != "b" { file_details.make_symlink(system.any_path(b), "live/b") }
   if c != "c" { file_details.make_symlink(system.any_path(c), "live/c") }
 
-  exit_code = run_for(1s, "-r a=1 -r b=1 -r c=1")
+  exit_code = run_command(1s, short_targets("-r a=1 -r b=1 -r c=1"))
   if Set.of(["a", b, if c == "b" { b } else { c }]).size == 3 {
     expect exit_code == 0 and Exec.calls.size == 3
   } else {
@@ -794,23 +792,17 @@ test "two renditions can't share a folder through a link" {
   for name in ["hd", "720p"] { script(steady(9), name) }
   io.make_folders("live/720p")
   file_details.make_symlink("720p", "live/hd")
-  expect run_for(1s, "-r 720p=1 -r hd=1") == 1 and Exec.calls.is_empty()
+  expect run_command(1s, short_targets("-r 720p=1 -r hd=1")) == 1 and Exec.calls.is_empty()
 }
 
 test "a wrong command line starts nothing" {
   options = each("", "-r hd", "-r hd=0", "-r ../hd=1", "-r hd=1 -r HD=2", "--rendition=-hd=1")
-  expect run_for(1s, options) == 2 and Exec.calls.is_empty()
+  expect run_command(1s, short_targets(options)) == 2 and Exec.calls.is_empty()
 }
 
 // The next are about --switchable. Their clock starts at noon, and the packager's work takes no
 // time.
 fn clock_at_noon() -> FakeClock { FakeClock { ms: noon.units / 1000 } }
-
-// Runs the packager for that long, with the default window, targets and stall limit.
-fn run_with_defaults(time: Duration, options: Str = "--switchable -r hd=1") {
-  sim.set_max_delay(0ms)
-  expect run_command(time, "--out live --segmenter cut {options}") == 0
-}
 
 fn playlist_of(name: Str = "hd") -> Text { io.read_text("live/{name}/playlist.m3u8") }
 
@@ -829,16 +821,14 @@ fn one_segment_and_a_part() -> List<ScriptStep> {
 }
 
 test "each segment's date stands ahead of its parts" with Clock = clock_at_noon() {
+  sim.set_max_delay(0ms)
   script(one_segment_and_a_part())
-  _ = tasks.all(
-    () => {
-      _ = tasks.sleep(1s)
-      expect times_of_day().is_empty()
-      _ = tasks.sleep(4.5s)
-      expect times_of_day() == ["12:00:01.000Z"]
-    },
-    () => run_with_defaults(6s),
-  )
+  run_while(6s, defaults("--switchable -r hd=1"), () => {
+    _ = tasks.sleep(1s)
+    expect times_of_day().is_empty()
+    _ = tasks.sleep(4.5s)
+    expect times_of_day() == ["12:00:01.000Z"]
+  })
 
   expect playlist_of().cut_text("DISCONTINUITY-SEQUENCE:0\n").1 == """
     #EXT-X-PROGRAM-DATE-TIME:2027-01-07T12:00:01.000Z
@@ -866,25 +856,28 @@ StoppedClock is Clock {
 
 test "the clock is read in whole milliseconds, and only a printed date is rounded"
     with Clock = StoppedClock { at: Moment.from_seconds(1_799_323_201) + 900us } {
+  sim.set_max_delay(0ms)
   script([
     :stdout("part 0 0.0005\nsegment 0\npart 1 0.0006\nsegment 1\n"),
     :stdout("part 2 0.0006\nsegment 2\npart 3 1\n"),
   ])
-  run_with_defaults(1s)
+  run_for(1s, defaults("--switchable -r hd=1"))
   expect times_of_day() == ["12:00:00.999Z", "12:00:01.000Z", "12:00:01.000Z", "12:00:01.001Z"]
 }
 
 test "without --switchable, window.json has nothing about dates" {
+  sim.set_max_delay(0ms)
   script([:stdout("part 0 1\nsegment 0\n")])
-  run_with_defaults(1s, "-r hd=1")
+  run_for(1s, defaults())
   expect io.read_text("live/hd/window.json")
     == `{"limits":{"capacity":6,"part_target":1.000000,"segment_target":4.000000},"segments":[{"number":0,"length":1.000000,"is_gap":false}],"parts":[{"number":0,"segment":0,"length":1.000000,"is_independent":false}],"next_part":1,"next_segment":1,"expired_gaps":0}`
 }
 
 test "a stall is listed as gaps that last as long as it did" with Clock = clock_at_noon() {
+  sim.set_max_delay(0ms)
   script(one_segment_and_a_part())
   script([:sleep(2.1s), :stdout("part 6 1\n")])
-  run_with_defaults(13.5s)
+  run_for(13.5s, defaults("--switchable -r hd=1"))
 
   expect logged("gap") == [`,"segment":1,"gaps":2,"rendition":"hd"}`] and starts() == ["0 0", "3 6"]
   expect playlist_of().cut_text("segment-0.ts\n").1 == """
@@ -911,6 +904,7 @@ test "a stall is listed as gaps that last as long as it did" with Clock = clock_
 
 test "a segmenter that ran ahead of the clock is followed by the shortest gap"
     with Clock = clock_at_noon() {
+  sim.set_max_delay(0ms)
   var lines = ""
   for part in 0..8 {
     lines.add("part {part} 1\n")
@@ -919,7 +913,7 @@ test "a segmenter that ran ahead of the clock is followed by the shortest gap"
 
   Exec.register_once("cut", Script { steps: [:sleep(1s), :stdout(lines)] })
   script([:sleep(1s), :stdout("part 9 1\n")])
-  run_with_defaults(5.5s)
+  run_for(5.5s, defaults("--switchable -r hd=1"))
 
   expect starts() == ["0 0", "3 9"] and tagged("#EXTINF:") == ["4,", "4,", "0.001,"]
   expect times_of_day() == ["12:00:00.000Z", "12:00:04.000Z", "12:00:08.000Z", "12:00:08.001Z"]
@@ -928,22 +922,25 @@ test "a segmenter that ran ahead of the clock is followed by the shortest gap"
 
 test "with no date yet, an outage runs from the packager's start until the segmenter is gone"
     with Clock = clock_at_noon() {
+  sim.set_max_delay(0ms)
+
   // It's told to stop at 5 s and killed at 6 s, and `stop` returns a millisecond after a kill.
   Exec.register("cut", Script { steps: [:sleep(24h)], ignores_signals: true })
-  run_with_defaults(6.5s)
+  run_for(6.5s, defaults("--switchable -r hd=1"))
   expect times_of_day() == ["12:00:00.000Z", "12:00:04.000Z"]
     and tagged("#EXTINF:") == ["4,", "2.001,"]
 }
 
 test "the next run lists the end of a year's outage" with Clock = clock_at_noon() {
+  sim.set_max_delay(0ms)
   script(one_segment_and_a_part())
   script([])
-  run_with_defaults(6s)
+  run_for(6s, defaults("--switchable -r hd=1"))
   for part in 0..5 { Fs.files["live/hd/part-{part}.ts"] = [] }
   Fs.files["live/hd/segment-0.ts"] = []
 
   Clock.ms += (365 * 24h - 1s).ms()
-  run_with_defaults(1s)
+  run_for(1s, defaults("--switchable -r hd=1"))
   expect tagged("#EXT-X-MEDIA-SEQUENCE:") == ["7883995"]
   expect tagged("#EXT-X-DISCONTINUITY-SEQUENCE:") == ["7883994"]
   expect listing() == "{"gap.ts ".repeat(6)}part-6.ts"
@@ -985,31 +982,33 @@ test "turning --switchable on or off keeps only the numbering" with Clock = cloc
   )
   for _ in 0..3 { script([]) }
 
-  run_with_defaults(1s)
+  run_for(1s, defaults("--switchable -r hd=1"))
   expect listing() == "gap.ts part-13.ts" and tagged("#EXT-X-MEDIA-SEQUENCE:") == ["3"]
   expect tagged("#EXTINF:") == ["0.001,"] and times_of_day() == ["12:00:00.000Z"]
 
-  run_with_defaults(1s, "-r hd=1")
+  run_for(1s, defaults())
   expect listing() == "gap.ts part-14.ts" and tagged("#EXT-X-MEDIA-SEQUENCE:") == ["4"]
   expect tagged("#EXTINF:") == ["4,"] and not playlist_of().contains("DATE-TIME")
   expect not playlist_of().contains("REPORT") and starts() == ["4 13", "5 14"]
 
   // The dates were forgotten.
-  run_with_defaults(1s)
+  run_for(1s, defaults("--switchable -r hd=1"))
   expect tagged("#EXTINF:") == ["0.001,"] and times_of_day() == ["12:00:02.000Z"]
 }
 
 test "a run that dated nothing doesn't lengthen the next one's outage"
     with Clock = clock_at_noon() {
+  sim.set_max_delay(0ms)
   for _ in 0..2 { script([]) }
-  run_with_defaults(3s)
-  run_with_defaults(1s)
+  run_for(3s, defaults("--switchable -r hd=1"))
+  run_for(1s, defaults("--switchable -r hd=1"))
   expect tagged("#EXTINF:") == ["0.001,"] and times_of_day() == ["12:00:03.000Z"]
 }
 
 test "a window file with a damaged date or target stops the packager" with Clock = clock_at_noon() {
+  sim.set_max_delay(0ms)
   script(one_segment_and_a_part())
-  run_with_defaults(6s)
+  run_for(6s, defaults("--switchable -r hd=1"))
   (sound, damaged) = each(
     (`"date":1799323201`, `"date":-9000000000000`),
     (`"next_date":1799323205`, `"next_date":9000000000000`),
@@ -1017,7 +1016,8 @@ test "a window file with a damaged date or target stops the packager" with Clock
   )
   io.save("live/hd/window.json", io.read_text("live/hd/window.json").replace(sound, damaged))
   script([])
-  expect run_for(1s, "--switchable -r hd=1") == 1 and logged("can't resume").size == 1
+  expect run_command(1s, short_targets("--switchable -r hd=1")) == 1
+    and logged("can't resume").size == 1
 }
 
 fn reports_in(name: Str) -> List<Text> { tagged("#EXT-X-RENDITION-REPORT:URI=", name) }
@@ -1035,6 +1035,7 @@ fn each_second(parts: Int) -> List<ScriptStep> {
 
 test "a playlist reports where the others had got to when it was saved"
     with Clock = clock_at_noon() {
+  sim.set_max_delay(0ms)
   script(each_second(3), "a")
   Exec.register_once(
     "cut",
@@ -1051,68 +1052,65 @@ test "a playlist reports where the others had got to when it was saved"
   )
   script([], "c")
 
-  _ = tasks.all(
-    () => {
-      _ = tasks.sleep(1.2s)
-      first = playlist_of("a")
-      expect first.cut_text("HINT:TYPE=PART,URI=\"part-1.ts\"\n").1
-        == "#EXT-X-RENDITION-REPORT:URI=\"../b/playlist.m3u8\",LAST-MSN=1,LAST-PART=1\n"
+  run_while(3.2s, defaults("--switchable -r a=1 -r b=1 -r c=1"), () => {
+    _ = tasks.sleep(1.2s)
+    first = playlist_of("a")
+    expect first.cut_text("HINT:TYPE=PART,URI=\"part-1.ts\"\n").1
+      == "#EXT-X-RENDITION-REPORT:URI=\"../b/playlist.m3u8\",LAST-MSN=1,LAST-PART=1\n"
 
-      _ = tasks.sleep(1s)
-      second = playlist_of("a")
-      expect second != first and listing("b").contains("segment-1.ts")
-      expect reports_in("a") == [`"../b/playlist.m3u8",LAST-MSN=1,LAST-PART=1`]
+    _ = tasks.sleep(1s)
+    second = playlist_of("a")
+    expect second != first and listing("b").contains("segment-1.ts")
+    expect reports_in("a") == [`"../b/playlist.m3u8",LAST-MSN=1,LAST-PART=1`]
 
-      _ = tasks.sleep(500ms)
-      expect listing("b").contains("gap.ts") and playlist_of("a") == second
-    },
-    () => run_with_defaults(3.2s, "--switchable -r a=1 -r b=1 -r c=1"),
-  )
+    _ = tasks.sleep(500ms)
+    expect listing("b").contains("gap.ts") and playlist_of("a") == second
+  })
 
   expect reports_in("a") == [`"../b/playlist.m3u8",LAST-MSN=2`]
 }
 
 test "a report stays at the last good save, and the rendition that can't save holds up no other"
     with Clock = clock_at_noon() {
+  sim.set_max_delay(0ms)
   script(each_second(9), "a")
   script(
     [:stdout("part 0 1\npart 1 1\n"), :sleep(700ms), :stdout("part 2 1\npart 3 1\nsegment 0\n")],
     "b",
   )
   script([], "b")
-  _ = tasks.all(
-    () => {
-      _ = tasks.sleep(200ms)
-      Fs.denied = [each("live/b/playlist.m3u8", "live/b/window.json")]
-      for part in 0..6 {
-        _ = tasks.sleep(1s)
-        expect tagged("#EXT-X-PART:", "a").size == part + 1
-        expect reports_in("a") == [`"../b/playlist.m3u8",LAST-MSN=0,LAST-PART=1`]
-      }
+  run_while(7.2s, defaults("--switchable -r a=1 -r b=1"), () => {
+    _ = tasks.sleep(200ms)
+    Fs.denied = [each("live/b/playlist.m3u8", "live/b/window.json")]
+    for part in 0..6 {
+      _ = tasks.sleep(1s)
+      expect tagged("#EXT-X-PART:", "a").size == part + 1
+      expect reports_in("a") == [`"../b/playlist.m3u8",LAST-MSN=0,LAST-PART=1`]
+    }
 
-      Fs.denied = []
-    },
-    () => run_with_defaults(7.2s, "--switchable -r a=1 -r b=1"),
-  )
+    Fs.denied = []
+  })
 
   expect logged("can't publish").size == 7
     and reports_in("a") == [`"../b/playlist.m3u8",LAST-MSN=1`]
 }
 
 test "reports are in the command line's order, and need --switchable" {
+  sim.set_max_delay(0ms)
   for i, name in ["a", "b", "c"] { script([:sleep(1s * (i + 1)), :stdout("part 0 1\n")], name) }
   option = each("--switchable", "")
-  run_with_defaults(4s, "{option} -r b=1 -r c=1 -r a=1")
+  run_for(4s, defaults("{option} -r b=1 -r c=1 -r a=1"))
 
   reported = reports_in("c").map(report => copy report.split('/').list()[1])
   expect reported == if option == "" { [] } else { ["b", "a"] }
 }
 
 test "there's no report on what an earlier run saved" with Clock = clock_at_noon() {
+  sim.set_max_delay(0ms)
   for name in ["a", "b", "old"] { script(each_second(1), name) }
-  run_with_defaults(2s, "--switchable -r a=1 -r b=1 -r old=1")
+  run_for(2s, defaults("--switchable -r a=1 -r b=1 -r old=1"))
   for name in ["a", "b"] { script([], name) }
-  run_with_defaults(1s, "--switchable -r a=1 -r b=1")
+  run_for(1s, defaults("--switchable -r a=1 -r b=1"))
 
   // The first playlists are saved in order. A gap's parts count as its own.
   expect reports_in("a").is_empty()
@@ -1175,11 +1173,9 @@ fn write_and_watch(lines: [Text], name: Str = "hd", part_bytes: Size = 100) -> M
 
 // Runs the packager until hd's segmenter has written and announced these.
 fn run_through(lines: [Text], options: Str) -> Map<Text, Seen> {
+  sim.set_max_delay(0ms)
   script_lines(lines)
-  tasks.all(
-    () => write_and_watch(lines),
-    () => run_with_defaults(1s * lines.size, "-r hd=1 {options}"),
-  ).0
+  run_while(1s * lines.size, defaults("-r hd=1 {options}"), () => write_and_watch(lines))
 }
 
 // The playlists that these lead to without the option. It leaves no folder behind.
@@ -1239,16 +1235,14 @@ test "a segment goes with its parts, and the rest keep their dates" with Clock =
 }
 
 test "a gap goes in its turn, though that frees nothing" {
+  sim.set_max_delay(0ms)
   lines = announcements(3, first_segment: 1, first_part: 1)[..11]
   Exec.register_once("cut", Script {})
   script_lines(lines)
-  (seen, _) = tasks.all(
-    () => {
-      _ = tasks.sleep(4s)
-      write_and_watch(lines)
-    },
-    () => run_with_defaults(15s, "-r hd=1 --max-bytes 1600"),
-  )
+  seen = run_while(15s, defaults("-r hd=1 --max-bytes 1600"), () => {
+    _ = tasks.sleep(4s)
+    write_and_watch(lines)
+  })
 
   expect seen["segment 2"].listing.starts_with("gap.ts") and seen["segment 2"].trims.is_empty()
 
@@ -1261,14 +1255,14 @@ test "the next run may have another cap or none, and what went never comes back"
   _ = run_through(announcements(6), "")
 
   script([])
-  run_with_defaults(1s, "-r hd=1 --max-bytes 2000")
+  run_for(1s, defaults("-r hd=1 --max-bytes 2000"))
   expect look().sequences() == ["3", "0"] and logged("trimmed") == [trim_record(2, 2000)]
   expect listing()
     == "segment-3.ts {parts(16, 19)} segment-4.ts {parts(20, 23)} segment-5.ts gap.ts part-25.ts"
   expect starts() == ["0 0", "7 25"]
 
   script([])
-  run_with_defaults(1s, "-r hd=1")
+  run_for(1s, defaults())
   expect look().sequences() == ["3", "0"]
   expect listing()
     == "segment-3.ts segment-4.ts {parts(20, 23)} segment-5.ts gap.ts gap.ts part-26.ts"
@@ -1281,7 +1275,7 @@ test "each rendition has the cap to itself, and other files neither count nor go
   (a, b, _) = tasks.all(
     () => write_and_watch(announcements(10), "a"),
     () => write_and_watch(announcements(10), "b", part_bytes: 10),
-    () => run_with_defaults(50s, "-r a=1 -r b=1 --max-bytes 2000"),
+    () => run_for(50s, defaults("-r a=1 -r b=1 --max-bytes 2000")),
   )
 
   expect a["segment 2"].trims == [trim_record(1, 1600, "a")]
@@ -1291,7 +1285,7 @@ test "each rendition has the cap to itself, and other files neither count nor go
 
 test "a cap has to be a whole number from 1 up" {
   cap = each("0", "-5", "1.5", "2MB", "1e3", "")
-  expect run_for(1s, "-r hd=1 --max-bytes {cap}") == 2 and Exec.calls.is_empty()
+  expect run_command(1s, short_targets("-r hd=1 --max-bytes {cap}")) == 2 and Exec.calls.is_empty()
 }
 
 test "a cap that can't be met spares the hinted segment, and restarts nothing" {
@@ -1302,10 +1296,13 @@ test "a cap that can't be met spares the hinted segment, and restarts nothing" {
 }
 
 test "a stall shows as a gap, however low the cap is" with Clock = clock_at_noon() {
+  sim.set_max_delay(0ms)
   script_lines(["part 0 1"])
   script([:sleep(1s), :stdout("part 2 1\n")])
   is_switchable = each(false, true)
-  _ = tasks.all(
+  run_while(
+    7s,
+    defaults("-r hd=1 --max-bytes 1 {if is_switchable { "--switchable" } else { "" }}"),
     () => {
       _ = write_and_watch(["part 0 1"])
       _ = tasks.sleep(5s)
@@ -1315,10 +1312,6 @@ test "a stall shows as a gap, however low the cap is" with Clock = clock_at_noon
         == if is_switchable { "gap.ts part-2.ts" } else { "part-0.ts gap.ts part-2.ts" }
       put_file("hd/part-2.ts", 100)
     },
-    () => run_with_defaults(
-      7s,
-      "-r hd=1 --max-bytes 1 {if is_switchable { "--switchable" } else { "" }}",
-    ),
   )
 
   expect look().sequences() == if is_switchable { ["2", "2"] } else { ["1", "1"] }
@@ -1328,25 +1321,22 @@ test "a stall shows as a gap, however low the cap is" with Clock = clock_at_noon
 test "a run's first playlist keeps its gap, however low the cap is" {
   _ = run_through(announcements(2), "")
   script([])
-  run_with_defaults(1s, "-r hd=1 --max-bytes 1")
+  run_for(1s, defaults("-r hd=1 --max-bytes 1"))
   expect listing() == "gap.ts part-9.ts" and logged("trimmed") == [trim_record(2, 0)]
 }
 
 test "what goes while a playlist can't be saved is logged once, and its files wait for a save" {
+  sim.set_max_delay(0ms)
   script_lines(announcements(3))
   script([])
-  _ = tasks.all(
-    () => {
-      before = write_and_watch(announcements(3)[..14])["part 11"]
-      Fs.denied = [each("live/hd/playlist.m3u8", "live/hd/window.json")]
-      put_file("hd/segment-2.ts", 400)
-      _ = tasks.sleep(5s)
-      Fs.denied = []
-      expect playlist_of() == before.playlist
-        and before.on_disk.all(file => look().on_disk.has(file))
-    },
-    () => run_with_defaults(20s, "-r hd=1 --max-bytes 2000"),
-  )
+  run_while(20s, defaults("-r hd=1 --max-bytes 2000"), () => {
+    before = write_and_watch(announcements(3)[..14])["part 11"]
+    Fs.denied = [each("live/hd/playlist.m3u8", "live/hd/window.json")]
+    put_file("hd/segment-2.ts", 400)
+    _ = tasks.sleep(5s)
+    Fs.denied = []
+    expect playlist_of() == before.playlist and before.on_disk.all(file => look().on_disk.has(file))
+  })
 
   expect look().sequences() == ["1", "0"] and not look().on_disk.has("segment-0.ts")
   expect logged("trimmed") == [trim_record(1, 1600)]
@@ -1365,12 +1355,13 @@ test "a folder that can't be measured is logged, and its playlists are as withou
 
 // Leaves a stream in live/a and in live/b, each of this many whole segments.
 fn leave_two_streams(segments: Int = 6) {
+  sim.set_max_delay(0ms)
   lines = announcements(segments)
   for name in ["a", "b"] { script_lines(lines, name) }
   _ = tasks.all(
     () => write_and_watch(lines, "a"),
     () => write_and_watch(lines, "b"),
-    () => run_with_defaults(1s * lines.size, "-r a=1 -r b=1"),
+    () => run_for(1s * lines.size, defaults("-r a=1 -r b=1")),
   )
 }
 
@@ -1399,7 +1390,7 @@ test "runs whose segmenter is missing leave the streams for one that has it" {
   }
 
   for name in ["a", "b"] { script([], name) }
-  run_with_defaults(1s, "-r a=1 -r b=1")
+  run_for(1s, defaults("-r a=1 -r b=1"))
   for name in ["a", "b"] { expect_to_go_on_from_segment_5(name) }
 }
 
@@ -1500,7 +1491,7 @@ test "a stream whose window file is gone is refused, until its folder is removed
   expect refusal.starts_with(`"can't resume","file":"live/b/window.json"`)
 
   io.remove_tree("live/b")
-  run_with_defaults(1s, "-r a=1 -r b=1")
+  run_for(1s, defaults("-r a=1 -r b=1"))
   expect_to_go_on_from_segment_5("a")
   expect starts("b") == ["0 0", "0 0"] and listing("b") == "part-0.ts"
 }
@@ -1516,11 +1507,11 @@ test "whichever of a stream's files are lost, no segment number that's on disk i
 
   script([])
   if io.exists("live/hd/window.json") {
-    run_with_defaults(1s, "-r hd=1")
+    run_for(1s, defaults())
     expect starts() == ["0 0", "3 9"]
   } else if io.list_names("live/hd").all(name => name.starts_with("part-")) {
     next_part = if io.exists("live/hd/part-7.ts") { 8 } else { 0 }
-    run_with_defaults(1s, "-r hd=1")
+    run_for(1s, defaults())
     expect starts() == ["0 0", "0 {next_part}"]
   } else {
     expect refusal_of("--segmenter cut -r hd=1").starts_with(`"can't resume"`)
@@ -1535,22 +1526,19 @@ const inner_packager = "--out live/ch2 --segmenter cut -r a=1"
 // second's exit code.
 fn run_side_by_side(first: Str, second: Str) -> u8 {
   Exec.register("cut", Script { steps: [:sleep(24h)] })
-  (first_code, second_code) = tasks.all(
-    () => run_command(4.5s, first),
-    () => {
-      _ = tasks.sleep(3s)
-      (files, starts_before) = (copy Fs.files, Exec.calls.size)
-      code = run_command(1s, second)
-      expect files.all((path, contents) => Fs.files.get(path) == contents)
-      if code != 0 {
-        expect Fs.files == files and Exec.calls.size == starts_before
-      }
+  second_code = run_while(4.5s, first, () => {
+    _ = tasks.sleep(3s)
+    (files, starts_before) = (copy Fs.files, Exec.calls.size)
+    code = run_command(1s, second)
+    expect files.all((path, contents) => Fs.files.get(path) == contents)
+    if code != 0 {
+      expect Fs.files == files and Exec.calls.size == starts_before
+    }
 
-      code
-    },
-  )
+    code
+  })
 
-  expect first_code == 0 and logged("gap").is_empty()
+  expect logged("gap").is_empty()
   second_code
 }
 
@@ -1562,7 +1550,7 @@ test "two packagers can't share a rendition's folder through a link" {
 
   expect run_side_by_side(first, second) == 1
   expect logged("another packager is using the folder").size == 1
-  expect run_command(1s, second) == 0
+  run_for(1s, second)
 }
 
 test "a second packager runs just if it shares no folder with the first" {
@@ -1598,10 +1586,10 @@ fn messages_about(name: Str) -> List<Text> {
 }
 
 test "a rendition that's linked to another's folder leaves it alone, and waits for its own" {
+  sim.set_max_delay(0ms)
   lines = announcements(5)
   script_lines(lines, "sd")
-  (undisturbed, _) =
-    tasks.all(() => write_and_watch(lines, "sd"), () => run_with_defaults(25s, "-r sd=1"))
+  undisturbed = run_while(25s, defaults("-r sd=1"), () => write_and_watch(lines, "sd"))
   io.remove_tree("live")
 
   Exec.register("cut", Script { code: 1 }, ["hd"])
@@ -1616,7 +1604,7 @@ test "a rendition that's linked to another's folder leaves it alone, and waits f
       io.remove("live/hd")
       io.make_folders("live/hd")
     },
-    () => run_with_defaults(25s, "-r hd=2 -r sd=1"),
+    () => run_for(25s, defaults("-r hd=2 -r sd=1")),
   )
 
   expect seen == undisturbed and messages_about("sd") == ["started", "started"]
@@ -1662,11 +1650,14 @@ test "a rendition stays out of another's folder, whatever it's doing when the li
       io.remove("live/hd")
       io.make_folders("live/hd")
     },
-    () => run_for(16.5s, "-r hd=1 {if is_apart { "" } else { "-r sd=1" }} {options}"),
+    () => run_command(
+      16.5s,
+      short_targets("-r hd=1 {if is_apart { "" } else { "-r sd=1" }} {options}"),
+    ),
     () => {
       _ = tasks.sleep(20ms)
       if is_apart {
-        _ = run_command(16s, "--out live/ch2 --segmenter cut -r sd=1 {options}")
+        run_for(16s, "--out live/ch2 --segmenter cut -r sd=1 {options}")
       }
     },
   )
@@ -1678,7 +1669,7 @@ test "a new, empty folder is used at once, and one with another stream only afte
   script(steady(9))
   script([])
   has_stream = each(false, true)
-  run_while(3.2s, () => {
+  run_while(3.2s, short_targets(), () => {
     _ = tasks.sleep(700ms)
     io.rename("live/hd", "live/old")
     io.make_folders("live/hd")
@@ -1697,15 +1688,10 @@ test "two renditions whose folders are swapped both carry on after a gap" {
     script([], name)
   }
 
-  _ = tasks.all(
-    () => {
-      _ = tasks.sleep(700ms)
-      for (from, to) in [("a", "x"), ("b", "a"), ("x", "b")] {
-        io.rename("live/{from}", "live/{to}")
-      }
-    },
-    () => run_for(4s, "-r a=1 -r b=1"),
-  )
+  run_while(4s, short_targets("-r a=1 -r b=1"), () => {
+    _ = tasks.sleep(700ms)
+    for (from, to) in [("a", "x"), ("b", "a"), ("x", "b")] { io.rename("live/{from}", "live/{to}") }
+  })
 
   for name in ["a", "b"] {
     expect starts(name).size == 2 and listing(name).contains("gap.ts")
@@ -1737,8 +1723,9 @@ fn pause(after: Duration, length: Duration) {
 }
 
 test "a pause isn't taken for a stall, though the segmenter was waiting for its pipe" {
+  sim.set_max_delay(0ms)
   script(noisy("{"x".repeat(99)}\n".repeat(100), parts: 20))
-  _ = tasks.all(() => pause(after: 1.2s, length: 6s), () => run_with_defaults(15.2s, "-r hd=1"))
+  run_while(15.2s, defaults(), () => pause(after: 1.2s, length: 6s))
   expect messages().filter(message => not message.contains("segmenter output")) == ["started"]
   expect listing().ends_with("segment-1.ts part-8.ts part-9.ts part-10.ts")
 }
@@ -1747,40 +1734,36 @@ test "a pause isn't taken for a stall, though the segmenter was waiting for its 
 fn any_noise() -> Text { "{"x".repeat(each(0, 10_000, 70_000))}\n" }
 
 test "no pause restarts a sound segmenter, however much it prints" {
+  sim.set_max_delay(0ms)
   script(noisy(any_noise(), parts: 25))
   after = each(50ms, 1.2s, 1.95s)
 
   // These end before, just before and after the time when a stall would be due.
   length = each(1s, 4s, 4.7s, 7s)
-  _ = tasks.all(
-    () => {
-      for _ in 0..2 { pause(after, length) }
-    },
-    () => run_with_defaults((after + length) * 2 + 6s, "-r hd=1"),
-  )
+  run_while((after + length) * 2 + 6s, defaults(), () => {
+    for _ in 0..2 { pause(after, length) }
+  })
 
   expect starts() == ["0 0"] and logged("stalled").is_empty() and logged("gap").is_empty()
 }
 
 test "a real stall is noticed in time, however long the pause and however much is printed" {
+  sim.set_max_delay(0ms)
   script(noisy(any_noise(), parts: 1))
   script([])
   after = each(50ms, 1.2s, 4.9s)
   length = each(0s, 1s, 6s, 1m)
-  _ = tasks.all(
-    () => {
-      pause(after, length)
-      if length == 0s {
-        _ = tasks.sleep(4.99s - after)
-        expect logged("stalled").is_empty()
-        _ = tasks.sleep(20ms)
-      } else {
-        _ = tasks.sleep(5s)
-      }
+  run_while(length + 5.1s + if length == 0s { 0s } else { after }, defaults(), () => {
+    pause(after, length)
+    if length == 0s {
+      _ = tasks.sleep(4.99s - after)
+      expect logged("stalled").is_empty()
+      _ = tasks.sleep(20ms)
+    } else {
+      _ = tasks.sleep(5s)
+    }
 
-      expect logged("stalled").size == 1
-      expect starts() == ["0 0", "1 2"] and listing() == "part-0.ts gap.ts part-2.ts"
-    },
-    () => run_with_defaults(length + 5.1s + if length == 0s { 0s } else { after }, "-r hd=1"),
-  )
+    expect logged("stalled").size == 1
+    expect starts() == ["0 0", "1 2"] and listing() == "part-0.ts gap.ts part-2.ts"
+  })
 }
