@@ -54,21 +54,59 @@ fn run_while<R, E>(time: Duration, command: Str, meanwhile: fn() -> R fails E) -
 
 // Has the rendition's next segmenter take these steps, and then hang.
 fn script(steps: List<ScriptStep>, name: Str = "hd") {
-  Exec.register_once("cut", Script { steps: steps + [:sleep(24h)] }, [name])
+  script_then_exit(steps + [:sleep(24h)], name)
 }
 
-// The steps of a segmenter that takes half a second over each part, with two in each segment.
-fn steady(segments: Int, first_segment: Int = 0, first_part: Int = 0) -> List<ScriptStep> {
+fn script_then_exit(steps: List<ScriptStep>, name: Str = "hd", code: Int = 0) {
+  Exec.register_once("cut", Script { steps, code }, [name])
+}
+
+// Has every segmenter that has no other script hang without a word.
+fn script_silence() { Exec.register("cut", Script { steps: [:sleep(24h)] }) }
+
+// How a segmenter cuts its stream. These fit `defaults` and `short_targets`.
+table Cut      | part_length: Str | parts_per_segment: Int {
+  seconds      | "1"              | 4
+  half_seconds | "0.5"            | 2
+}
+
+// The lines of a sound segmenter that makes this many parts, and each segment that they fill.
+fn announcements(
+  parts: Int,
+  cut: Cut = :seconds,
+  first_segment: Int = 0,
+  first_part: Int = 0,
+) -> List<Text> {
+  var lines = List<Text>()
+  for i in 0..parts {
+    lines.push("part {first_part + i} {cut.part_length}")
+    if (i + 1) % cut.parts_per_segment == 0 {
+      lines.push("segment {first_segment + i / cut.parts_per_segment}")
+    }
+  }
+
+  lines
+}
+
+fn printed(lines: [Text]) -> Text { lines.map(line => "{line}\n").join("") }
+
+// The steps of a segmenter that takes as long over each part as that part lasts.
+fn in_real_time(lines: [Text]) -> List<ScriptStep> {
   var steps = List<ScriptStep>()
-  for i in 0..segments {
-    for j in 0..2 {
-      steps.append([:sleep(500ms), :stdout("part {first_part + 2 * i + j} 0.5\n")])
+  for line in lines {
+    if media.parse_announcement(line) is some(:part(_, length, _)) {
+      steps.push(:sleep(length.units * 1us))
     }
 
-    steps.push(:stdout("segment {first_segment + i}\n"))
+    steps.push(:stdout("{line}\n"))
   }
 
   steps
+}
+
+// The steps of a sound segmenter for `short_targets`, which makes a segment each second.
+fn steady(segments: Int, first_segment: Int = 0, first_part: Int = 0) -> List<ScriptStep> {
+  in_real_time(announcements(2 * segments, :half_seconds, first_segment, first_part))
 }
 
 // The files that a playlist names, in order, so the hinted part is last.
@@ -136,10 +174,7 @@ fn lists_only_announced(written: [u8], lines_read: Str) -> Bool {
 }
 
 test "an announcement is read before any playlist that lists it is written" (bursts: List<Burst>) {
-  var output = ""
-  for i in 0..4 {
-    output.add("part {2 * i} 0.5\npart {2 * i + 1} 0.5\nsegment {i}\n")
-  }
+  output = printed(announcements(parts: 8, cut: :half_seconds))
 
   // The output is cut anywhere, even inside a line.
   var steps = List<ScriptStep>(), sent = 0
@@ -321,7 +356,7 @@ test "what's on standard error by the time a segmenter is stopped is logged, wha
     :stderr(words[pause_at..]),
   ]
 
-  if cause is :exit { Exec.register_once("cut", Script { steps }) } else { script(steps) }
+  if cause is :exit { script_then_exit(steps) } else { script(steps) }
   script([])
   _ = tasks.all(
     () => {
@@ -381,11 +416,7 @@ test "an error that follows progress lines is logged" {
   count = each(20, 1000)
   progress = List.filled_by(count, frame => "frame={frame}".pad_end(97, '.'))
   error = "Connection to the camera was lost"
-  Exec.register_once("cut", Script {
-    steps: [:stderr("{progress.join("\r")}\r{error}\n")],
-    code: 1,
-  })
-
+  script_then_exit([:stderr("{progress.join("\r")}\r{error}\n")], code: 1)
   run_for(1.9s, short_targets())
 
   expect logged("segmenter output") == (progress + [error]).map(line => output_record(line))
@@ -404,7 +435,7 @@ test "a line is logged at its CR, and an LF that comes later adds no line" {
 }
 
 test "empty lines on standard error are logged, whichever way they end" {
-  Exec.register_once("cut", Script { steps: [:stderr("a\r\rb\n\nc\r\r\nd")] })
+  script_then_exit([:stderr("a\r\rb\n\nc\r\r\nd")])
   run_for(1s, short_targets())
   expect logged("segmenter output")
     == ["a", "", "b", "", "c", "", "d"].map(line => output_record(line))
@@ -512,11 +543,11 @@ test "all that a segmenter prints is logged once, however it ends" (
   for at, piece in chatter {
     text = if piece.ends_line { "word{at}\n" } else { "word{at}" }
     steps.push(if piece.is_error { :stderr(text) } else { :stdout(text) })
-    edit printed = if piece.is_error { errors } else { output }
-    printed.add(text)
+    edit stream = if piece.is_error { errors } else { output }
+    stream.add(text)
   }
 
-  if ending is :exit { Exec.register_once("cut", Script { steps }) } else { script(steps) }
+  if ending is :exit { script_then_exit(steps) } else { script(steps) }
   script([])
   run_for(if ending is :stall { 6s } else { 1s }, short_targets())
 
@@ -526,11 +557,7 @@ test "all that a segmenter prints is logged once, however it ends" (
 
 test "a segmenter that exits is restarted, and its unfinished line isn't used" {
   code = each(0, 3)
-  Exec.register_once("cut", Script {
-    steps: [:stdout("part 0 0.5\npart 1 0.5"), :stderr("bye")],
-    code,
-  })
-
+  script_then_exit([:stdout("part 0 0.5\npart 1 0.5"), :stderr("bye")], code: code)
   script([])
   run_for(3s, short_targets())
   expect starts() == ["0 0", "1 2"] and listing() == "part-0.ts gap.ts part-2.ts"
@@ -740,7 +767,7 @@ test "a packager has its folder to itself, whatever became of the one that had t
   first_segments: Tenths,  // The first packager's segmenter may be running, stalled or restarted.
 ) {
   script(steady(first_segments), "hd")
-  Exec.register("cut", Script { steps: [:sleep(24h)] })
+  script_silence()
   for name in ["disk1", "disk2"] { io.make_folders("./{name}") }
   if replacement is :relink { file_details.make_symlink("disk1", "live") }
 
@@ -771,7 +798,7 @@ test "a packager has its folder to itself, whatever became of the one that had t
 }
 
 test "the packager starts just if each rendition's name leads to a folder of its own" {
-  Exec.register("cut", Script { steps: [:sleep(24h)] })
+  script_silence()
   for name in ["x", "y"] { io.make_folders("live/{name}") }
 
   // Where the names b and c lead. The packager makes a, b and c if they're missing.
@@ -815,9 +842,7 @@ fn times_of_day() -> List<Text> { tagged("#EXT-X-PROGRAM-DATE-TIME:2027-01-07T")
 
 // Announces parts of a second at 2, 3, 4 and 5 s, their segment, and half a second more at 5.9 s.
 fn one_segment_and_a_part() -> List<ScriptStep> {
-  var steps: List<ScriptStep> = [:sleep(1s)]
-  for part in 0..4 { steps.append([:sleep(1s), :stdout("part {part} 1\n")]) }
-  steps + [:stdout("segment 0\n"), :sleep(900ms), :stdout("part 4 0.5\n")]
+  [:sleep(1s)] + in_real_time(announcements(parts: 4)) + [:sleep(900ms), :stdout("part 4 0.5\n")]
 }
 
 test "each segment's date stands ahead of its parts" with Clock = clock_at_noon() {
@@ -905,13 +930,7 @@ test "a stall is listed as gaps that last as long as it did" with Clock = clock_
 test "a segmenter that ran ahead of the clock is followed by the shortest gap"
     with Clock = clock_at_noon() {
   sim.set_max_delay(0ms)
-  var lines = ""
-  for part in 0..8 {
-    lines.add("part {part} 1\n")
-    if part % 4 == 3 { lines.add("segment {part / 4}\n") }
-  }
-
-  Exec.register_once("cut", Script { steps: [:sleep(1s), :stdout(lines)] })
+  script_then_exit([:sleep(1s), :stdout(printed(announcements(parts: 8)))])
   script([:sleep(1s), :stdout("part 9 1\n")])
   run_for(5.5s, defaults("--switchable -r hd=1"))
 
@@ -1022,33 +1041,19 @@ test "a window file with a damaged date or target stops the packager" with Clock
 
 fn reports_in(name: Str) -> List<Text> { tagged("#EXT-X-RENDITION-REPORT:URI=", name) }
 
-// The steps of a segmenter that announces a part of a second at 1 s, 2 s and so on.
-fn each_second(parts: Int) -> List<ScriptStep> {
-  var steps = List<ScriptStep>()
-  for part in 0..parts {
-    steps.append([:sleep(1s), :stdout("part {part} 1\n")])
-    if part % 4 == 3 { steps.push(:stdout("segment {part / 4}\n")) }
-  }
-
-  steps
-}
-
 test "a playlist reports where the others had got to when it was saved"
     with Clock = clock_at_noon() {
   sim.set_max_delay(0ms)
-  script(each_second(3), "a")
-  Exec.register_once(
-    "cut",
-    Script {
-      steps: [
-        :sleep(500ms),
-        :stdout("part 0 1\npart 1 1\npart 2 1\npart 3 1\nsegment 0\npart 4 1\npart 5 1\n"),
-        :sleep(1s),
-        :stdout("segment 1\n"),
-        :sleep(1s),
-      ],
-    },
-    ["b"],
+  script(in_real_time(announcements(parts: 3)), "a")
+  script_then_exit(
+    [
+      :sleep(500ms),
+      :stdout(printed(announcements(parts: 6))),
+      :sleep(1s),
+      :stdout("segment 1\n"),
+      :sleep(1s),
+    ],
+    "b",
   )
   script([], "c")
 
@@ -1073,7 +1078,7 @@ test "a playlist reports where the others had got to when it was saved"
 test "a report stays at the last good save, and the rendition that can't save holds up no other"
     with Clock = clock_at_noon() {
   sim.set_max_delay(0ms)
-  script(each_second(9), "a")
+  script(in_real_time(announcements(parts: 9)), "a")
   script(
     [:stdout("part 0 1\npart 1 1\n"), :sleep(700ms), :stdout("part 2 1\npart 3 1\nsegment 0\n")],
     "b",
@@ -1107,7 +1112,7 @@ test "reports are in the command line's order, and need --switchable" {
 
 test "there's no report on what an earlier run saved" with Clock = clock_at_noon() {
   sim.set_max_delay(0ms)
-  for name in ["a", "b", "old"] { script(each_second(1), name) }
+  for name in ["a", "b", "old"] { script(in_real_time(announcements(parts: 1)), name) }
   run_for(2s, defaults("--switchable -r a=1 -r b=1 -r old=1"))
   for name in ["a", "b"] { script([], name) }
   run_for(1s, defaults("--switchable -r a=1 -r b=1"))
@@ -1118,17 +1123,6 @@ test "there's no report on what an earlier run saved" with Clock = clock_at_noon
 }
 
 // The next are about --max-bytes.
-
-// The announcements of this many segments, each of four parts that last a second.
-fn announcements(segments: Int, first_segment: Int = 0, first_part: Int = 0) -> List<Text> {
-  var lines = List<Text>()
-  for i in 0..segments {
-    for j in 0..4 { lines.push("part {first_part + 4 * i + j} 1") }
-    lines.push("segment {first_segment + i}")
-  }
-
-  lines
-}
 
 // Has the rendition's next segmenter announce these at 0.5 s, 1.5 s and so on.
 fn script_lines(lines: [Text], name: Str = "hd") {
@@ -1197,18 +1191,18 @@ fn trim_record(segments: Int, bytes: Int, name: Str = "hd") -> Text {
 }
 
 test "a use that only reaches the cap changes nothing" {
-  uncapped = uncapped_playlists(announcements(10))
-  expect playlists_in(run_through(announcements(10), "--max-bytes 4000")) == uncapped
+  uncapped = uncapped_playlists(announcements(parts: 40))
+  expect playlists_in(run_through(announcements(parts: 40), "--max-bytes 4000")) == uncapped
   expect logged("trimmed").is_empty()
 }
 
 test "one byte over the cap is enough" {
-  seen = run_through(announcements(7), "--max-bytes 3999")
+  seen = run_through(announcements(parts: 28), "--max-bytes 3999")
   expect seen["part 26"].trims.is_empty() and seen["part 27"].trims == [trim_record(1, 3600)]
 }
 
 test "a part that passes the cap makes the oldest segment go" {
-  seen = run_through(announcements(5)[..21], "--max-bytes 2800")
+  seen = run_through(announcements(parts: 17), "--max-bytes 2800")
   expect seen["segment 3"].sequences() == ["0", "0"] and seen["segment 3"].trims.is_empty()
 
   last = seen["part 16"]
@@ -1220,7 +1214,7 @@ test "a part that passes the cap makes the oldest segment go" {
 
 test "a segment goes with its parts, and the rest keep their dates" with Clock = clock_at_noon() {
   option = each("", "--switchable")
-  seen = run_through(announcements(3), "--max-bytes 2000 {option}")
+  seen = run_through(announcements(parts: 12), "--max-bytes 2000 {option}")
   expect seen["part 11"].on_disk.size == 14 and seen["part 11"].trims.is_empty()
 
   last = seen["segment 2"]
@@ -1236,8 +1230,8 @@ test "a segment goes with its parts, and the rest keep their dates" with Clock =
 
 test "a gap goes in its turn, though that frees nothing" {
   sim.set_max_delay(0ms)
-  lines = announcements(3, first_segment: 1, first_part: 1)[..11]
-  Exec.register_once("cut", Script {})
+  lines = announcements(parts: 9, first_segment: 1, first_part: 1)
+  script_then_exit([])
   script_lines(lines)
   seen = run_while(15s, defaults("-r hd=1 --max-bytes 1600"), () => {
     _ = tasks.sleep(4s)
@@ -1252,7 +1246,7 @@ test "a gap goes in its turn, though that frees nothing" {
 }
 
 test "the next run may have another cap or none, and what went never comes back" {
-  _ = run_through(announcements(6), "")
+  _ = run_through(announcements(parts: 24), "")
 
   script([])
   run_for(1s, defaults("-r hd=1 --max-bytes 2000"))
@@ -1269,12 +1263,12 @@ test "the next run may have another cap or none, and what went never comes back"
 }
 
 test "each rendition has the cap to itself, and other files neither count nor go" {
-  uncapped = uncapped_playlists(announcements(10))
+  uncapped = uncapped_playlists(announcements(parts: 40))
   for name in ["notes.txt", "part.tmp"] { put_file("b/{name}", 1_000_000) }
-  for name in ["a", "b"] { script_lines(announcements(10), name) }
+  for name in ["a", "b"] { script_lines(announcements(parts: 40), name) }
   (a, b, _) = tasks.all(
-    () => write_and_watch(announcements(10), "a"),
-    () => write_and_watch(announcements(10), "b", part_bytes: 10),
+    () => write_and_watch(announcements(parts: 40), "a"),
+    () => write_and_watch(announcements(parts: 40), "b", part_bytes: 10),
     () => run_for(50s, defaults("-r a=1 -r b=1 --max-bytes 2000")),
   )
 
@@ -1289,7 +1283,7 @@ test "a cap has to be a whole number from 1 up" {
 }
 
 test "a cap that can't be met spares the hinted segment, and restarts nothing" {
-  seen = run_through(announcements(2), "--max-bytes 1")
+  seen = run_through(announcements(parts: 8), "--max-bytes 1")
   expect seen["part 3"].listing == parts(0, 4) and seen["part 3"].on_disk.size == 4
   expect seen["segment 0"].listing == "part-4.ts" and seen["segment 0"].on_disk.is_empty()
   expect logged("trimmed") == [trim_record(1, 0), trim_record(1, 0)] and starts() == ["0 0"]
@@ -1319,7 +1313,7 @@ test "a stall shows as a gap, however low the cap is" with Clock = clock_at_noon
 }
 
 test "a run's first playlist keeps its gap, however low the cap is" {
-  _ = run_through(announcements(2), "")
+  _ = run_through(announcements(parts: 8), "")
   script([])
   run_for(1s, defaults("-r hd=1 --max-bytes 1"))
   expect listing() == "gap.ts part-9.ts" and logged("trimmed") == [trim_record(2, 0)]
@@ -1327,10 +1321,10 @@ test "a run's first playlist keeps its gap, however low the cap is" {
 
 test "what goes while a playlist can't be saved is logged once, and its files wait for a save" {
   sim.set_max_delay(0ms)
-  script_lines(announcements(3))
+  script_lines(announcements(parts: 12))
   script([])
   run_while(20s, defaults("-r hd=1 --max-bytes 2000"), () => {
-    before = write_and_watch(announcements(3)[..14])["part 11"]
+    before = write_and_watch(announcements(parts: 12)[..14])["part 11"]
     Fs.denied = [each("live/hd/playlist.m3u8", "live/hd/window.json")]
     put_file("hd/segment-2.ts", 400)
     _ = tasks.sleep(5s)
@@ -1343,11 +1337,11 @@ test "what goes while a playlist can't be saved is logged once, and its files wa
 }
 
 test "a folder that can't be measured is logged, and its playlists are as without the option" {
-  uncapped = uncapped_playlists(announcements(1))
+  uncapped = uncapped_playlists(announcements(parts: 4))
   stray = "hd/part-{1 << 52}.ts"
   put_file(stray, 1)
   Fs.denied = ["live/{stray}"]
-  expect playlists_in(run_through(announcements(1), "--max-bytes 4000")) == uncapped
+  expect playlists_in(run_through(announcements(parts: 4), "--max-bytes 4000")) == uncapped
   expect logged("can't measure the folder").size == 6 and starts() == ["0 0", "0 0"]
 }
 
@@ -1356,7 +1350,7 @@ test "a folder that can't be measured is logged, and its playlists are as withou
 // Leaves a stream in live/a and in live/b, each of this many whole segments.
 fn leave_two_streams(segments: Int = 6) {
   sim.set_max_delay(0ms)
-  lines = announcements(segments)
+  lines = announcements(parts: 4 * segments)
   for name in ["a", "b"] { script_lines(lines, name) }
   _ = tasks.all(
     () => write_and_watch(lines, "a"),
@@ -1434,7 +1428,7 @@ fn any_obstacle() -> Obstacle {
 
 // Sets it up, for b if it's about one rendition.
 fn Obstacle.put_in_place(self) {
-  if self is not :missing_segmenter { Exec.register("cut", Script { steps: [:sleep(24h)] }) }
+  if self is not :missing_segmenter { script_silence() }
   match self {
     :missing_segmenter => {}
     :segmenter_without_permission => {
@@ -1497,7 +1491,7 @@ test "a stream whose window file is gone is refused, until its folder is removed
 }
 
 test "whichever of a stream's files are lost, no segment number that's on disk is used again" {
-  _ = run_through(announcements(2), "")
+  _ = run_through(announcements(parts: 8), "")
 
   // One part stands for them all.
   for number in 0..7 { io.remove("live/hd/part-{number}.ts") }
@@ -1525,7 +1519,7 @@ const inner_packager = "--out live/ch2 --segmenter cut -r a=1"
 // Starts the second packager 3 s after the first, which has to be undisturbed, and returns the
 // second's exit code.
 fn run_side_by_side(first: Str, second: Str) -> u8 {
-  Exec.register("cut", Script { steps: [:sleep(24h)] })
+  script_silence()
   second_code = run_while(4.5s, first, () => {
     _ = tasks.sleep(3s)
     (files, starts_before) = (copy Fs.files, Exec.calls.size)
@@ -1587,7 +1581,7 @@ fn messages_about(name: Str) -> List<Text> {
 
 test "a rendition that's linked to another's folder leaves it alone, and waits for its own" {
   sim.set_max_delay(0ms)
-  lines = announcements(5)
+  lines = announcements(parts: 20)
   script_lines(lines, "sd")
   undisturbed = run_while(25s, defaults("-r sd=1"), () => write_and_watch(lines, "sd"))
   io.remove_tree("live")
@@ -1627,7 +1621,7 @@ test "a rendition stays out of another's folder, whatever it's doing when the li
 ) {
   sim.set_max_delay(0ms)
   steps = steady(first_segments / 10)
-  if does_exit { Exec.register_once("cut", Script { steps }, ["hd"]) } else { script(steps) }
+  if does_exit { script_then_exit(steps) } else { script(steps) }
   Exec.register("cut", Script { code: 1 }, ["hd"])
 
   // Nothing is announced for sd, and its stall would come after the test, so nothing may change.
@@ -1703,16 +1697,15 @@ test "two renditions whose folders are swapped both carry on after a gap" {
 // The steps of a segmenter that prints the noise on standard error ten times a second for 25 s, and
 // announces a part each second until it has made that many.
 fn noisy(noise: Str, parts: Int) -> List<ScriptStep> {
-  var steps = List<ScriptStep>()
-  for second in 0..25 {
-    if second < parts {
-      steps.push(:stdout("part {second} 1\n"))
-      if second % 4 == 3 { steps.push(:stdout("segment {second / 4}\n")) }
-    }
+  var second_of_noise = List<ScriptStep>()
+  for _ in 0..10 { second_of_noise.append([:stderr(noise), :sleep(100ms)]) }
 
-    for _ in 0..10 { steps.append([:stderr(noise), :sleep(100ms)]) }
-  }
+  // The first part comes at once, and the noise takes the place of each later wait.
+  var steps = in_real_time(announcements(parts))[1..].flat_map(step => {
+    if step is :sleep(_) { copy second_of_noise } else { [copy step] }
+  })
 
+  for _ in parts..=25 { steps.extend(second_of_noise) }
   steps
 }
 
