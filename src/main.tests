@@ -116,9 +116,7 @@ fn files_in(playlist_text: Str) -> List<Text> {
   })
 }
 
-fn listing(name: Str = "hd") -> Text {
-  files_in(io.read_text("live/{name}/playlist.m3u8")).join(" ")
-}
+fn listing(name: Str = "hd") -> Text { files_in(playlist_of(name)).join(" ") }
 
 fn log_text() -> Text {
   LogStream.write.calls
@@ -130,6 +128,25 @@ fn log_text() -> Text {
 // The log's records with that message, without their time, level and message.
 fn logged(message: Str) -> List<Text> {
   log_text().lines().filter_map(line => copy line.cut_text("\"msg\":{json.quote(message)}").1)
+}
+
+// Each record in the log, from its message on.
+fn records() -> List<Text> {
+  log_text().lines().filter_map(line => copy line.cut_text(`"msg":`).1)
+}
+
+// The message of each record, or only of those about one rendition.
+fn messages(about: Str? = none) -> List<Text> {
+  ending = if about is some(name) { "\"rendition\":\"{name}\"}" } else { "" }
+  records()
+    .filter(record => record.ends_with(ending))
+    .filter_map(record => copy record.split('"').get(1))
+}
+
+// What the log has for a line from hd's segmenter, in the form that `logged` returns.
+fn output_record(line: Str) -> Text {
+  cut = if line.size > 1000 { "..." } else { "" }
+  ",\"line\":\"{line.first_bytes(1000)}{cut}\",\"rendition\":\"hd\"}"
 }
 
 test "each rendition gets its own segmenter and playlist, and they run at the same time" {
@@ -199,8 +216,7 @@ test "whatever else a segmenter prints goes to the log" {
   script([:stdout("hello\n{"x".repeat(70_000)}\npart 0 0.5\n"), :stderr("no audio\n")])
   run_for(1s, short_targets())
   expect listing() == "part-0.ts part-1.ts"
-  expect logged("segmenter output").sorted()
-    == [`,"line":"hello","rendition":"hd"}`, `,"line":"no audio","rendition":"hd"}`]
+  expect logged("segmenter output").sorted() == [output_record("hello"), output_record("no audio")]
   expect logged("skipped a very long line from the segmenter").size == 1
 }
 
@@ -240,7 +256,7 @@ test "a slow log drops only the flood, and says how much"
   run_for(4s, short_targets("-r hd=1 -r noisy=1"))
 
   output = logged("segmenter output")
-  expect output.has(`,"line":"no audio","rendition":"hd"}`)
+  expect output.has(output_record("no audio"))
   expect ["refused", "gap", "restarted"].all(message => logged(message).size == 1)
 
   dropped = logged("dropped segmenter output").sum(record => {
@@ -386,30 +402,14 @@ test "a stalled segmenter's last words are logged, even with no line ending" {
   script([:stderr("waiting for the camera...")])
   script([])
   run_for(6s, short_targets())
-  expect logged("segmenter output") == [`,"line":"waiting for the camera...","rendition":"hd"}`]
+  expect logged("segmenter output") == [output_record("waiting for the camera...")]
 }
 
 test "the log cuts a segmenter's line after 1,000 bytes" {
   line = "x".repeat(1000)
   script([:stdout("{line}\n{line}y")])
   run_for(1s, short_targets())
-  expect logged("segmenter output")
-    == ["", "..."].map(cut => ",\"line\":\"{line}{cut}\",\"rendition\":\"hd\"}")
-}
-
-// What the log has for a line from hd's segmenter, in the form that `logged` returns.
-fn output_record(line: Str) -> Text {
-  cut = if line.size > 1000 { "..." } else { "" }
-  ",\"line\":\"{line.first_bytes(1000)}{cut}\",\"rendition\":\"hd\"}"
-}
-
-// Each record in the log, from its message on.
-fn records() -> List<Text> {
-  log_text().lines().filter_map(line => copy line.cut_text(`"msg":`).1)
-}
-
-fn messages() -> List<Text> {
-  records().filter_map(record => copy record.split('"').get(1))
+  expect logged("segmenter output") == [output_record(line), output_record("{line}y")]
 }
 
 test "an error that follows progress lines is logged" {
@@ -562,8 +562,7 @@ test "a segmenter that exits is restarted, and its unfinished line isn't used" {
   run_for(3s, short_targets())
   expect starts() == ["0 0", "1 2"] and listing() == "part-0.ts gap.ts part-2.ts"
   expect logged("exited") == [",\"status\":\"exit code {code}\",\"rendition\":\"hd\"}"]
-  expect logged("segmenter output")
-    == [`,"line":"part 1 0.5","rendition":"hd"}`, `,"line":"bye","rendition":"hd"}`]
+  expect logged("segmenter output") == [output_record("part 1 0.5"), output_record("bye")]
 }
 
 test "a segmenter that keeps failing adds one gap for each segment target" {
@@ -1573,12 +1572,6 @@ fn link_hd_to(target: Path) {
   file_details.make_symlink(target, "live/hd")
 }
 
-fn messages_about(name: Str) -> List<Text> {
-  records()
-    .filter(record => record.ends_with("\"rendition\":\"{name}\"}"))
-    .filter_map(record => copy record.split('"').get(1))
-}
-
 test "a rendition that's linked to another's folder leaves it alone, and waits for its own" {
   sim.set_max_delay(0ms)
   lines = announcements(parts: 20)
@@ -1601,7 +1594,7 @@ test "a rendition that's linked to another's folder leaves it alone, and waits f
     () => run_for(25s, defaults("-r hd=2 -r sd=1")),
   )
 
-  expect seen == undisturbed and messages_about("sd") == ["started", "started"]
+  expect seen == undisturbed and messages(about: "sd") == ["started", "started"]
 
   // One is for the start that was due at 12 s, and the rest are for a save each second from then.
   expect logged("can't publish")
@@ -1656,7 +1649,7 @@ test "a rendition stays out of another's folder, whatever it's doing when the li
     },
   )
 
-  expect messages_about("sd") == ["started"] and logged("can't measure the folder").is_empty()
+  expect messages(about: "sd") == ["started"] and logged("can't measure the folder").is_empty()
 }
 
 test "a new, empty folder is used at once, and one with another stream only after a gap" {

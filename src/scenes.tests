@@ -7,7 +7,8 @@ import server/scenarios { HostProcess, move_clock, read_file, start_command, wai
 import ./main
 import ./media
 
-const command = "--out live --segmenter cut -r hd=3000000 -r sd=800000 --window 1 --stall-after 1500ms --segment-target 1s"
+const command =
+  "--out live --segmenter cut -r hd=3000000 -r sd=800000 --stall-after 1500ms --segment-target 1s"
 
 // Announces one part, then a burst of three segments, and then stalls with a part unannounced.
 fn segmenter(_program: Str) -> u8 {
@@ -39,7 +40,7 @@ fn write_segments() {
 
 type Player {
   name: Text,
-  window: Int = 1,
+  window: Int,
   first_segment: Int = 0,
   hinted_part: Int = 0,
   hinted_segment: Int = 0,
@@ -93,26 +94,46 @@ fn watch(edit players: [Player], packager: HostProcess, length: Duration) {
   }
 }
 
+// Has a player watch each rendition through a run with faults, a kill, and a run that has to make
+// progress. Returns the players.
+fn watch_two_runs(options: Str, window: Int) -> List<Player> {
+  arguments = "{command} --window {window} {options}"
+  var players = ["hd", "sd"].map(name => Player { name, window })
+  first = simulate(() => {
+    packager = start_command(arguments)
+    watch(edit players, packager, 3s)
+    packager
+  })
+
+  first.signal(:kill)
+  watch(edit players, first, 100ms)
+  before = players.map(player => (player.hinted_segment, player.gaps.size))
+
+  second = start_command(arguments)
+  watch(edit players, second, 3s)
+  second.signal(:term)
+  expect second.wait_for_exit(2s) == 143
+  for i, player in players {
+    expect player.hinted_segment >= before[i].0 + 6 and player.gaps.size > before[i].1
+  }
+
+  players
+}
+
 test "players see the rules kept through stalls, crashes and a failing disk" with scenarios {
   set_time_limit(120s)
   scenarios.run(main.main, autostart: false, other_programs: segmenter, () => {
-    var players: List<Player> = [Player { name: "hd" }, Player { name: "sd" }]
-    first = simulate(() => {
-      packager = start_command(command)
-      watch(edit players, packager, 3s)
-      packager
-    })
+    _ = watch_two_runs("", window: 1)
+  })
+}
 
-    first.signal(:kill)
-    watch(edit players, first, 100ms)
-    before = players.map(player => (player.hinted_segment, player.gaps.size))
-
-    second = start_command(command)
-    watch(edit players, second, 3s)
-    second.signal(:term)
-    expect second.wait_for_exit(2s) == 143
-    for i, player in players {
-      expect player.hinted_segment >= before[i].0 + 6 and player.gaps.size > before[i].1
+test "a cap keeps the rules through crashes and a failing disk, and what went never comes back"
+    with scenarios {
+  set_time_limit(120s)
+  scenarios.run(main.main, autostart: false, other_programs: segmenter, () => {
+    // A segment and its part take 18 bytes, so the cap only has room for one.
+    for player in watch_two_runs("--max-bytes 20", window: 4) {
+      expect player.first_segment >= player.hinted_segment - 2
     }
   })
 }
@@ -172,7 +193,7 @@ test "dates and reports can be relied on through crashes, a failing disk and a c
     with scenarios {
   set_time_limit(120s)
   scenarios.run(main.main, autostart: false, other_programs: segmenter, () => {
-    switchable = "{command.replace("--window 1", "--window 4")} --switchable"
+    switchable = "{command} --window 4 --switchable"
     var player = Switcher {}
     first = simulate(() => {
       packager = start_command(switchable)
@@ -192,33 +213,5 @@ test "dates and reports can be relied on through crashes, a failing disk and a c
     second.signal(:term)
     expect second.wait_for_exit(2s) == 143
     expect player.dates.size >= before.0 + 12 and player.reports > before.1
-  })
-}
-
-test "a cap keeps the rules through crashes and a failing disk, and what went never comes back"
-    with scenarios {
-  set_time_limit(120s)
-  scenarios.run(main.main, autostart: false, other_programs: segmenter, () => {
-    // A segment and its part take 18 bytes, so the cap only has room for one.
-    capped = "{command.replace("--window 1", "--window 4")} --max-bytes 20"
-    var players = ["hd", "sd"].map(name => Player { name, window: 4 })
-    first = simulate(() => {
-      packager = start_command(capped)
-      watch(edit players, packager, 3s)
-      packager
-    })
-
-    first.signal(:kill)
-    watch(edit players, first, 100ms)
-    before = players.map(player => (player.hinted_segment, player.gaps.size))
-
-    second = start_command(capped)
-    watch(edit players, second, 3s)
-    second.signal(:term)
-    expect second.wait_for_exit(2s) == 143
-    for i, player in players {
-      expect player.hinted_segment >= before[i].0 + 6 and player.gaps.size > before[i].1
-      expect player.first_segment >= player.hinted_segment - 2
-    }
   })
 }
