@@ -1,153 +1,19 @@
-// These tests run the real main with a fake disk, scripted segmenters and simulated time.
-import clock { FakeClock, FakeRandom }
-import exec { FakeExec, FakeStreams, Script, ScriptStep, Scripts }
+// These tests run the real main, on the machine in main.fakes.
+import exec { Script, ScriptStep, Scripts }
 import file_details
-import json
-import net
 import sim
-import sockets { FakeSignals }
-import system { Disks, FakeDisk, FakeEnv, FakeLog }
+import system
 import ./log_writer { LogStream }
-import ./samples { noon }
-
-with Env = FakeEnv { vars: Map(), arguments: [] },
-  Fs, Disk, Disks, FileInfo, FileControl = FakeDisk.new(),
-  Exec, Scripts = FakeExec.new(),
-  Net = FakeStreams.new(),
-  Signals = FakeSignals.new(),
-  Random = FakeRandom.new(),
-  Log = FakeLog.new(),
-  LogStream = LogReader {}
-
-// Whatever reads the packager's standard error. Each write is of about 4 KB at most.
-data LogReader { time_per_write: Duration = 0s }
-
-LogReader is LogStream {
-  fn open(self) -> net.ConnId? { none }
-
-  fn write(self, _stream: net.ConnId?, _lines: Str) -> LogStream.write {
-    if @time_per_write == 0s or tasks.sleep(@time_per_write) is :woke { :done } else { :canceled }
-  }
+import ./tests/helpers/log { logged, messages, output_record, records }
+import ./tests/helpers/media_files {
+  Seen, look, put_file, run_through, script_lines, write_and_watch,
+}
+import ./tests/helpers/playlists { files_in, listing, parts, playlist_of, tagged, times_of_day }
+import ./tests/helpers/segmenters {
+  announcements, in_real_time, printed, script, script_silence, script_then_exit, starts, steady,
 }
 
-// A command line that leaves the window, the targets and the stall limit at their defaults.
-fn defaults(options: Str = "-r hd=1") -> Text { "--out live --segmenter cut {options}" }
-
-// A command line whose window slides sooner.
-fn short_targets(options: Str = "-r hd=1") -> Text {
-  defaults("--window 2 --part-target 500ms --segment-target 2s {options}")
-}
-
-// Runs the packager for at most that long, and returns its exit code.
-fn run_command(time: Duration, command: Str) -> u8 {
-  Env.arguments = command.words().map(word => copy word)
-  tasks.cancel_when(() => main(), () => { _ = tasks.sleep(time) })
-}
-
-// The same, for a run that has to succeed.
-fn run_for(time: Duration, command: Str) { expect run_command(time, command) == 0 }
-
-// Does something else during such a run, and returns its result once both have ended.
-fn run_while<R, E>(time: Duration, command: Str, meanwhile: fn() -> R fails E) -> R {
-  tasks.all(meanwhile, () => run_for(time, command)).0
-}
-
-// Has the rendition's next segmenter take these steps, and then hang.
-fn script(steps: List<ScriptStep>, name: Str = "hd") {
-  script_then_exit(steps + [:sleep(24h)], name)
-}
-
-fn script_then_exit(steps: List<ScriptStep>, name: Str = "hd", code: Int = 0) {
-  Exec.register_once("cut", Script { steps, code }, [name])
-}
-
-// Has every segmenter that has no other script hang without a word.
-fn script_silence() { Exec.register("cut", Script { steps: [:sleep(24h)] }) }
-
-// How a segmenter cuts its stream. These fit `defaults` and `short_targets`.
-table Cut      | part_length: Str | parts_per_segment: Int {
-  seconds      | "1"              | 4
-  half_seconds | "0.5"            | 2
-}
-
-// The lines of a sound segmenter that makes this many parts, and each segment that they fill.
-fn announcements(
-  parts: Int,
-  cut: Cut = :seconds,
-  first_segment: Int = 0,
-  first_part: Int = 0,
-) -> List<Text> {
-  var lines = List<Text>()
-  for i in 0..parts {
-    lines.push("part {first_part + i} {cut.part_length}")
-    if (i + 1) % cut.parts_per_segment == 0 {
-      lines.push("segment {first_segment + i / cut.parts_per_segment}")
-    }
-  }
-
-  lines
-}
-
-fn printed(lines: [Text]) -> Text { lines.map(line => "{line}\n").join("") }
-
-// The steps of a segmenter that takes as long over each part as that part lasts.
-fn in_real_time(lines: [Text]) -> List<ScriptStep> {
-  var steps = List<ScriptStep>()
-  for line in lines {
-    if media.parse_announcement(line) is some(:part(_, length, _)) {
-      steps.push(:sleep(length.units * 1us))
-    }
-
-    steps.push(:stdout("{line}\n"))
-  }
-
-  steps
-}
-
-// The steps of a sound segmenter for `short_targets`, which makes a segment each second.
-fn steady(segments: Int, first_segment: Int = 0, first_part: Int = 0) -> List<ScriptStep> {
-  in_real_time(announcements(2 * segments, :half_seconds, first_segment, first_part))
-}
-
-// The files that a playlist names, in order, so the hinted part is last.
-fn files_in(playlist_text: Str) -> List<Text> {
-  playlist_text.lines().filter_map(line => {
-    copy if line.starts_with("#") { line.split('"').get(1) } else { line }
-  })
-}
-
-fn listing(name: Str = "hd") -> Text { files_in(playlist_of(name)).join(" ") }
-
-fn log_text() -> Text {
-  LogStream.write.calls
-    .filter(call => call.result is some(:done))
-    .map(call => copy call.args.lines)
-    .join("")
-}
-
-// The log's records with that message, without their time, level and message.
-fn logged(message: Str) -> List<Text> {
-  log_text().lines().filter_map(line => copy line.cut_text("\"msg\":{json.quote(message)}").1)
-}
-
-// Each record in the log, from its message on.
-fn records() -> List<Text> {
-  log_text().lines().filter_map(line => copy line.cut_text(`"msg":`).1)
-}
-
-// The message of each record, or only of those about one rendition.
-fn messages(about: Str? = none) -> List<Text> {
-  ending = if about is some(name) { "\"rendition\":\"{name}\"}" } else { "" }
-  records()
-    .filter(record => record.ends_with(ending))
-    .filter_map(record => copy record.split('"').get(1))
-}
-
-// What the log has for a line from hd's segmenter, in the form that `logged` returns.
-fn output_record(line: Str) -> Text {
-  cut = if line.size > 1000 { "..." } else { "" }
-  ",\"line\":\"{line.first_bytes(1000)}{cut}\",\"rendition\":\"hd\"}"
-}
+with main
 
 test "each rendition gets its own segmenter and playlist, and they run at the same time" {
   script(steady(9), "hd")
@@ -231,8 +97,8 @@ fn flood(seconds: Int) -> List<ScriptStep> {
   steps
 }
 
-test "a flood doesn't hold up another rendition, however slow the log is"
-    with LogStream = LogReader { time_per_write: each(40ms, forever) } {
+test "a flood doesn't hold up another rendition, however slow the log is" {
+  LogStream.time_per_write = each(40ms, forever)
   script(flood(2), "noisy")
   script(steady(9), "hd")
   began = Clock.monotonic()
@@ -248,8 +114,8 @@ test "a flood doesn't hold up another rendition, however slow the log is"
   expect Log.lines.is_empty() and Clock.monotonic() - began < 5.5s
 }
 
-test "a slow log drops only the flood, and says how much"
-    with LogStream = LogReader { time_per_write: 20ms } {
+test "a slow log drops only the flood, and says how much" {
+  LogStream.time_per_write = 20ms
   script(flood(1) + [:stdout("part one\n")], "noisy")
   script([], "noisy")
   script([:sleep(100ms), :stderr("no audio\n")] + steady(9), "hd")
@@ -275,11 +141,6 @@ test "a log that keeps up gets all of a burst" {
   expect logged("segmenter output").size == 5000
 }
 
-// The numbers that each of the rendition's segmenters was told to start from.
-fn starts(name: Str = "hd") -> List<Text> {
-  Exec.calls.filter(call => call[1] == name).map(call => call[3..].join(" "))
-}
-
 test "a stalled segmenter is restarted after a gap, and the other rendition carries on" {
   script(steady(1) + [:stdout("part 2 0.5\n")], "hd")
   script(steady(9, first_segment: 2, first_part: 4), "hd")
@@ -298,33 +159,6 @@ test "a segmenter that's slow but within the limit isn't restarted" {
   script([:sleep(4.9s), :stdout("part 0 0.5\n"), :sleep(4.9s), :stdout("segment 0\n")])
   run_for(14s, short_targets())
   expect starts() == ["0 0"]
-}
-
-// Stands for whatever keeps a supervisor from its segmenter for a while, such as another
-// rendition's call to a slow disk.
-data HoldUp { time: Duration }
-
-HoldUp is Log {
-  forward is_enabled, line
-
-  fn record(self, record: system.LogRecord) {
-    if record.field("line") is some(line) and line.to_text().contains("busy") {
-      Sim.delay(@time.ms())
-    }
-
-    Log.record(record)
-  }
-}
-
-// Runs the packager for that long, held up for two seconds by the output line that starts with
-// "busy". Its log goes to `Log.lines`.
-fn run_held_up(time: Duration) {
-  sim.set_max_delay(0ms)  // A fake that takes time never answers a read that has none left.
-  Env.arguments = short_targets().words().map(word => copy word)
-  options = cli.read<Options>("packager")
-  with Log = HoldUp { time: 2s } {
-    tasks.cancel_when(() => serve(options), () => { _ = tasks.sleep(time) })
-  }
 }
 
 test "an announcement that's waiting while the packager is held up prevents a stall" {
@@ -826,19 +660,6 @@ test "a wrong command line starts nothing" {
   expect run_command(1s, short_targets(options)) == 2 and Exec.calls.is_empty()
 }
 
-// The next are about --switchable. Their clock starts at noon, and the packager's work takes no
-// time.
-fn clock_at_noon() -> FakeClock { FakeClock { ms: noon.units / 1000 } }
-
-fn playlist_of(name: Str = "hd") -> Text { io.read_text("live/{name}/playlist.m3u8") }
-
-// The rest of each line of the playlist that begins with the tag.
-fn tagged(tag: Str, name: Str = "hd") -> List<Text> {
-  playlist_of(name).lines().filter_map(line => copy line.strip_prefix(tag))
-}
-
-fn times_of_day() -> List<Text> { tagged("#EXT-X-PROGRAM-DATE-TIME:2027-01-07T") }
-
 // Announces parts of a second at 2, 3, 4 and 5 s, their segment, and half a second more at 5.9 s.
 fn one_segment_and_a_part() -> List<ScriptStep> {
   [:sleep(1s)] + in_real_time(announcements(parts: 4)) + [:sleep(900ms), :stdout("part 4 0.5\n")]
@@ -1121,56 +942,6 @@ test "there's no report on what an earlier run saved" with Clock = clock_at_noon
   expect reports_in("b") == [`"../a/playlist.m3u8",LAST-MSN=0,LAST-PART=0`]
 }
 
-// The next are about --max-bytes.
-
-// Has the rendition's next segmenter announce these at 0.5 s, 1.5 s and so on.
-fn script_lines(lines: [Text], name: Str = "hd") {
-  script(
-    lines.flat_map(line => [ScriptStep.sleep(500ms), :stdout("{line}\n"), :sleep(500ms)]),
-    name,
-  )
-}
-
-fn put_file(path: Str, bytes: Size) { Fs.files["live/{path}"] = List.filled(bytes, u8(0)) }
-
-// How things stood just after an announcement.
-data Seen { playlist: Text, listing: Text, on_disk: List<Text>, trims: List<Text> }
-
-fn look(name: Str = "hd") -> Seen {
-  Seen {
-    playlist: playlist_of(name),
-    listing: listing(name),
-    on_disk: io.list_names("live/{name}").filter(file => file.ends_with(".ts")),
-    trims: logged("trimmed"),
-  }
-}
-
-fn Seen.sequences(self) -> List<Text> {
-  @playlist.lines().filter_map(line => copy line.cut_text("-SEQUENCE:").1)
-}
-
-// Writes each file just before `script_lines` announces it, and looks just after.
-fn write_and_watch(lines: [Text], name: Str = "hd", part_bytes: Size = 100) -> Map<Text, Seen> {
-  var seen = Map<Text, Seen>()
-  for line in lines {
-    [kind, number, ..] = line.words().list() else panic("that's an announcement")
-    _ = tasks.sleep(250ms)
-    put_file("{name}/{kind}-{number}.ts", if kind == "part" { part_bytes } else { part_bytes * 4 })
-    _ = tasks.sleep(500ms)
-    seen["{kind} {number}"] = look(name)
-    _ = tasks.sleep(250ms)
-  }
-
-  seen
-}
-
-// Runs the packager until hd's segmenter has written and announced these.
-fn run_through(lines: [Text], options: Str) -> Map<Text, Seen> {
-  sim.set_max_delay(0ms)
-  script_lines(lines)
-  run_while(1s * lines.size, defaults("-r hd=1 {options}"), () => write_and_watch(lines))
-}
-
 // The playlists that these lead to without the option. It leaves no folder behind.
 fn uncapped_playlists(lines: [Text]) -> List<Text> {
   seen = run_through(lines, "")
@@ -1179,11 +950,6 @@ fn uncapped_playlists(lines: [Text]) -> List<Text> {
 }
 
 fn playlists_in(seen: Map<Text, Seen>) -> List<Text> { seen.map((_, each) => copy each.playlist) }
-
-// The names of these parts, as a listing has them.
-fn parts(first: Int, last: Int) -> Text {
-  List.filled_by(last - first + 1, i => "part-{first + i}.ts").join(" ")
-}
 
 fn trim_record(segments: Int, bytes: Int, name: Str = "hd") -> Text {
   ",\"segments\":{segments},\"bytes\":{bytes},\"rendition\":\"{name}\"}"
@@ -1343,8 +1109,6 @@ test "a folder that can't be measured is logged, and its playlists are as withou
   expect playlists_in(run_through(announcements(parts: 4), "--max-bytes 4000")) == uncapped
   expect logged("can't measure the folder").size == 6 and starts() == ["0 0", "0 0"]
 }
-
-// The next are about runs that are refused.
 
 // Leaves a stream in live/a and in live/b, each of this many whole segments.
 fn leave_two_streams(segments: Int = 6) {
@@ -1510,8 +1274,6 @@ test "whichever of a stream's files are lost, no segment number that's on disk i
     expect refusal_of("--segmenter cut -r hd=1").starts_with(`"can't resume"`)
   }
 }
-
-// The next are about folders that two renditions could share.
 
 const inner_packager = "--out live/ch2 --segmenter cut -r a=1"
 
@@ -1684,8 +1446,6 @@ test "two renditions whose folders are swapped both carry on after a gap" {
     expect starts(name).size == 2 and listing(name).contains("gap.ts")
   }
 }
-
-// The rest are about pauses of the packager.
 
 // The steps of a segmenter that prints the noise on standard error ten times a second for 25 s, and
 // announces a part each second until it has made that many.
