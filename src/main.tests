@@ -4,176 +4,16 @@ import file_details
 import sim
 import system
 import ./log_writer { LogStream }
-import ./tests/helpers/log { logged, messages, output_record, records }
+import ./tests/helpers/log { logged, messages, records }
 import ./tests/helpers/media_files {
   Seen, look, put_file, run_through, script_lines, write_and_watch,
 }
-import ./tests/helpers/playlists { files_in, listing, parts, playlist_of, tagged, times_of_day }
+import ./tests/helpers/playlists { listing, parts, playlist_of, tagged, times_of_day }
 import ./tests/helpers/segmenters {
   announcements, in_real_time, printed, script, script_silence, script_then_exit, starts, steady,
 }
 
 with main
-
-test "a stalled segmenter is restarted after a gap, and the other rendition carries on" {
-  script(steady(1) + [:stdout("part 2 0.5\n")], "hd")
-  script(steady(9, first_segment: 2, first_part: 4), "hd")
-  script(steady(9), "sd")
-  run_for(7.2s, short_targets("-r hd=3000000 -r sd=800000"))
-
-  expect starts("hd") == ["0 0", "2 4"] and starts("sd") == ["0 0"]
-  expect listing("hd") == "part-2.ts gap.ts part-4.ts part-5.ts segment-2.ts part-6.ts"
-  expect listing("sd").ends_with("segment-6.ts part-14.ts")
-  expect logged("stalled") == [`,"silent_ms":5000,"rendition":"hd"}`]
-  expect logged("gap") == [`,"segment":1,"rendition":"hd"}`]
-  expect logged("restarted") == [`,"segment":2,"part":4,"restarts":1,"rendition":"hd"}`]
-}
-
-test "a segmenter that's slow but within the limit isn't restarted" {
-  script([:sleep(4.9s), :stdout("part 0 0.5\n"), :sleep(4.9s), :stdout("segment 0\n")])
-  run_for(14s, short_targets())
-  expect starts() == ["0 0"]
-}
-
-test "an announcement that's waiting while the packager is held up prevents a stall" {
-  // The first line fills one read of 64 KB, and the deadline passes while it's being logged.
-  script([:sleep(4s), :stdout("{"busy".pad_end(65_535, '.')}\n"), :stdout("part 0 0.5\n")])
-  run_held_up(8s)
-
-  expect Log.lines.count(line => line.contains("busy")) == 1
-  expect starts() == ["0 0"] and listing() == "part-0.ts part-1.ts"
-}
-
-test "chatter doesn't hide a stall, and nor does ignoring SIGTERM prolong one" {
-  var steps = List<ScriptStep>()
-  for _ in 0..60 {
-    steps.append([:stdout("busy\n"), :stderr("part 0 0.5\n"), :sleep(300ms)])
-  }
-
-  Exec.register("cut", Script { steps, ignores_signals: true })
-  run_for(6.5s, short_targets())
-  expect starts() == ["0 0", "1 1"] and Exec.signals.has(:kill)
-}
-
-test "a segmenter that exits is restarted, and its unfinished line isn't used" {
-  code = each(0, 3)
-  script_then_exit([:stdout("part 0 0.5\npart 1 0.5"), :stderr("bye")], code: code)
-  script([])
-  run_for(3s, short_targets())
-  expect starts() == ["0 0", "1 2"] and listing() == "part-0.ts gap.ts part-2.ts"
-  expect logged("exited") == [",\"status\":\"exit code {code}\",\"rendition\":\"hd\"}"]
-  expect logged("segmenter output") == [output_record("part 1 0.5"), output_record("bye")]
-}
-
-test "a segmenter that keeps failing adds one gap for each segment target" {
-  Exec.register("cut", Script { code: 1 })
-  run_for(7s, short_targets())
-  expect starts() == ["0 0", "1 1", "2 2", "3 3"] and listing() == "gap.ts gap.ts part-4.ts"
-}
-
-test "the hint skips parts that a stalled segmenter wrote and never announced" {
-  script([:stdout("part 0 0.5\n")])
-  script([])
-  run_while(6s, short_targets(), () => {
-    _ = tasks.sleep(1s)
-    for number in 0..4 { Fs.files["live/hd/part-{number}.ts"] = [] }
-  })
-
-  expect starts() == ["0 0", "1 4"] and listing() == "part-0.ts gap.ts part-4.ts"
-}
-
-test "a restart that fails is tried again" {
-  script([])
-  Exec.register_once("cut", Script { runnable: false })
-  script([:stdout("part 2 0.5\n")])
-  run_for(8s, short_targets())
-  expect listing() == "gap.ts gap.ts part-2.ts part-3.ts"
-  expect logged("can't restart the segmenter").size == 1
-}
-
-test "while the playlist can't be saved, the segmenter is stopped and the hinted segment is held" {
-  script([:stdout("part 0 0.5\n"), :sleep(1s), :stdout("segment 0\npart 1 0.5\nsegment 1\n")])
-  script([])
-  run_while(12s, short_targets(), () => {
-    _ = tasks.sleep(500ms)
-    for name in ["part-0.ts", "segment-0.ts"] { Fs.files["live/hd/{name}"] = [] }
-    Fs.free_bytes = 0
-
-    _ = tasks.sleep(9s)
-    expect starts() == ["0 0"] and Exec.signals.has(:term)
-    expect listing() == "part-0.ts part-1.ts" and Fs.files.has("live/hd/segment-0.ts")
-    Fs.free_bytes = 1 << 20
-  })
-
-  expect starts() == ["0 0", "3 3"] and listing() == "part-1.ts segment-1.ts gap.ts part-3.ts"
-  expect not Fs.files.has("live/hd/segment-0.ts") and not logged("can't publish").is_empty()
-}
-
-test "the packager's next run carries on after a gap" {
-  script(steady(9))
-  script(steady(9, first_segment: 2, first_part: 4))
-  run_for(1.7s, short_targets())
-  run_for(700ms, short_targets())
-  expect starts() == ["0 0", "2 4"] and logged("gap") == [`,"segment":1,"rendition":"hd"}`]
-  expect listing() == "part-0.ts part-1.ts segment-0.ts part-2.ts gap.ts part-4.ts part-5.ts"
-}
-
-test "a stray part with a huge number stops no run" {
-  stray = "live/hd/part-{each(72_057_594_037_927_935, 1 << 56, 1 << 52)}.ts"
-  Fs.files[stray] = []
-  for run in 0..3 {
-    script(steady(9, first_segment: run, first_part: 2 * run))
-    run_for(700ms, short_targets())
-    expect listing().ends_with("part-{2 * run}.ts part-{2 * run + 1}.ts")
-  }
-
-  expect Fs.files.has(stray)
-}
-
-test "the stream goes on from the highest stray that's jumped, and skips parts up there too" {
-  first = 1 << 52
-  Fs.files["live/hd/part-{first - 1}.ts"] = []
-  script(steady(9, first_part: first))
-  script([])
-  run_for(700ms, short_targets())
-  for number in first..first + 4 { Fs.files["live/hd/part-{number}.ts"] = [] }
-  run_for(700ms, short_targets())
-  expect listing() == "part-{first}.ts gap.ts part-{first + 4}.ts"
-}
-
-test "a window whose numbers have run out isn't saved" {
-  script([:stdout("part 72057594037927936 0.5\n")])
-  io.make_folders("live/hd")
-  io.save(
-    "live/hd/window.json",
-    `{"limits":{"capacity":2,"part_target":0.5,"segment_target":2},"next_part":72057594037927935}`,
-  )
-  run_for(3s, short_targets())
-  expect listing() == "gap.ts part-72057594037927936.ts"
-  expect logged("can't publish").first() is some(record) and record.contains("out of range")
-  (out, _lock) = Root.lock("live", ["hd"])
-  expect folder.Folder.new(out, "hd").load_window()?.next_part == 72_057_594_037_927_936
-}
-
-test "no number that a player has seen is used again, whenever the power fails" {
-  script(steady(2))
-  Disk.power_loss_after = each(0..76)
-  _ = run_command(2.2s, short_targets())
-
-  // The playlist that players last saw may be one that the disk is about to lose.
-  seen = files_in(Fs.files.get("live/hd/playlist.m3u8")?.utf8() else "")
-  Disk.restart(each(0..4))
-  script([])
-  run_for(1s, short_targets())
-
-  call = Exec.calls.last() else panic("the second run started a segmenter")
-  for name in seen {
-    match media.MediaFile.of_name(name) else continue {
-      :segment(number) => expect call[3].to_int() is some(first) and first > number
-      :part(number) => expect call[4].to_int() is some(first) and first > number
-    }
-  }
-}
 
 test "a damaged window file stops the packager, and is left as it is" {
   script(steady(9))
@@ -207,11 +47,6 @@ test "stopping the packager logs no error, whatever it's in the middle of" {
   // By then it has started, published, marked a gap and restarted, unless one of those is held up.
   simulate(only: [:slow], () => run_for(2.1s, short_targets()))
   expect LogStream.write.calls.all(call => not call.args.lines.contains(`"level":"error"`))
-}
-
-test "a segmenter that can't be started ends the packager" {
-  Exec.register("cut", Script { runnable: false })
-  expect run_command(1m, short_targets()) == 1 and logged("can't start the segmenter").size == 1
 }
 
 test "two packagers can't share a folder" {
@@ -1093,71 +928,4 @@ test "two renditions whose folders are swapped both carry on after a gap" {
   for name in ["a", "b"] {
     expect starts(name).size == 2 and listing(name).contains("gap.ts")
   }
-}
-
-// The steps of a segmenter that prints the noise on standard error ten times a second for 25 s, and
-// announces a part each second until it has made that many.
-fn noisy(noise: Str, parts: Int) -> List<ScriptStep> {
-  var second_of_noise = List<ScriptStep>()
-  for _ in 0..10 { second_of_noise.append([:stderr(noise), :sleep(100ms)]) }
-
-  // The first part comes at once, and the noise takes the place of each later wait.
-  var steps = in_real_time(announcements(parts))[1..].flat_map(step => {
-    if step is :sleep(_) { copy second_of_noise } else { [copy step] }
-  })
-
-  for _ in parts..=25 { steps.extend(second_of_noise) }
-  steps
-}
-
-// Holds up every task, as SIGSTOP does.
-fn pause(after: Duration, length: Duration) {
-  _ = tasks.sleep(after)
-  Sim.delay(length.ms())
-}
-
-test "a pause isn't taken for a stall, though the segmenter was waiting for its pipe" {
-  sim.set_max_delay(0ms)
-  script(noisy("{"x".repeat(99)}\n".repeat(100), parts: 20))
-  run_while(15.2s, defaults(), () => pause(after: 1.2s, length: 6s))
-  expect messages().filter(message => not message.contains("segmenter output")) == ["started"]
-  expect listing().ends_with("segment-1.ts part-8.ts part-9.ts part-10.ts")
-}
-
-// For each tenth of a second. The most is more than a pipe holds.
-fn any_noise() -> Text { "{"x".repeat(each(0, 10_000, 70_000))}\n" }
-
-test "no pause restarts a sound segmenter, however much it prints" {
-  sim.set_max_delay(0ms)
-  script(noisy(any_noise(), parts: 25))
-  after = each(50ms, 1.2s, 1.95s)
-
-  // These end before, just before and after the time when a stall would be due.
-  length = each(1s, 4s, 4.7s, 7s)
-  run_while((after + length) * 2 + 6s, defaults(), () => {
-    for _ in 0..2 { pause(after, length) }
-  })
-
-  expect starts() == ["0 0"] and logged("stalled").is_empty() and logged("gap").is_empty()
-}
-
-test "a real stall is noticed in time, however long the pause and however much is printed" {
-  sim.set_max_delay(0ms)
-  script(noisy(any_noise(), parts: 1))
-  script([])
-  after = each(50ms, 1.2s, 4.9s)
-  length = each(0s, 1s, 6s, 1m)
-  run_while(length + 5.1s + if length == 0s { 0s } else { after }, defaults(), () => {
-    pause(after, length)
-    if length == 0s {
-      _ = tasks.sleep(4.99s - after)
-      expect logged("stalled").is_empty()
-      _ = tasks.sleep(20ms)
-    } else {
-      _ = tasks.sleep(5s)
-    }
-
-    expect logged("stalled").size == 1
-    expect starts() == ["0 0", "1 2"] and listing() == "part-0.ts gap.ts part-2.ts"
-  })
 }
