@@ -4,8 +4,8 @@ import io
 import tasks
 import time
 import server/scenarios { HostProcess, move_clock, read_file, start_command, wait }
-import ./main
-import ./media
+import ../main
+import ../media
 
 const command =
   "--out live --segmenter cut -r hd=3000000 -r sd=800000 --stall-after 1500ms --segment-target 1s"
