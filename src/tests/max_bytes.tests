@@ -3,7 +3,7 @@ import io
 import sim
 import tasks
 import ../main { clock_at_noon, defaults, run_for, run_while }
-import ./helpers/log { logged }
+import ./helpers/log { logged, messages }
 import ./helpers/media_files { Seen, look, put_file, run_through, script_lines, write_and_watch }
 import ./helpers/playlists { listing, parts, playlist_of, times_of_day }
 import ./helpers/segmenters { announcements, script, script_then_exit, starts }
@@ -138,6 +138,24 @@ test "a stall shows as a gap, however low the cap is" with Clock = clock_at_noon
 
   expect look().sequences() == if is_switchable { ["2", "2"] } else { ["1", "1"] }
   expect listing() == parts(2, 3) and look().on_disk == ["part-2.ts"]
+}
+
+test "the cap isn't checked while a segmenter writes without announcing" {
+  sim.set_max_delay(0ms)
+  script([:sleep(20ms), :stdout("part 0 1\nsegment 0\n")], "a")
+  script([], "a")
+  run_while(5.5s, defaults("-r a=1 --max-bytes 1000"), () => {
+    _ = tasks.sleep(10ms)
+    for name in ["part-0.ts", "segment-0.ts"] { put_file("a/{name}", 100) }
+    _ = tasks.sleep(1s)
+    put_file("a/part-1.ts", 5000)
+    _ = tasks.sleep(3.9s)
+    expect listing("a") == "part-0.ts segment-0.ts part-1.ts" and messages() == ["started"]
+  })
+
+  expect messages() == ["started", "stalled", "gap", "trimmed", "restarted"]
+  expect logged("trimmed") == [trim_record(1, 0, "a")] and starts("a") == ["0 0", "2 2"]
+  expect listing("a") == "gap.ts part-2.ts" and look("a").on_disk.is_empty()
 }
 
 test "a run's first playlist keeps its gap, however low the cap is" {

@@ -1,27 +1,13 @@
 // Runs that can't get started, and have to leave every stream as it was.
 import file_details
 import io
-import sim
-import tasks
 import ../main { defaults, run_command, run_for, short_targets }
 import ./helpers/log { logged, records }
-import ./helpers/media_files { look, run_through, script_lines, write_and_watch }
+import ./helpers/media_files { leave_two_streams, look, run_through }
 import ./helpers/playlists { listing, parts }
 import ./helpers/segmenters { announcements, script, script_silence, starts, steady }
 
 with main
-
-// Leaves a stream in live/a and in live/b, each of this many whole segments.
-fn leave_two_streams(segments: Int = 6) {
-  sim.set_max_delay(0ms)
-  lines = announcements(parts: 4 * segments)
-  for name in ["a", "b"] { script_lines(lines, name) }
-  _ = tasks.all(
-    () => write_and_watch(lines, "a"),
-    () => write_and_watch(lines, "b"),
-    () => run_for(1s * lines.size, defaults("-r a=1 -r b=1")),
-  )
-}
 
 // Returns the last record of a run that has to exit with 1, and leave everything as it was.
 fn refusal_of(options: Str) -> Text {

@@ -1,8 +1,8 @@
 // Restarting a segmenter that stalls or exits, or whose playlist can't be saved.
 import exec { Script, ScriptStep }
 import tasks
-import ../main { run_command, run_for, run_while, short_targets }
-import ./helpers/log { logged, output_record }
+import ../main { defaults, run_command, run_for, run_while, short_targets }
+import ./helpers/log { logged, messages, output_record }
 import ./helpers/playlists { listing }
 import ./helpers/segmenters { script, script_then_exit, starts, steady }
 
@@ -58,6 +58,15 @@ test "a segmenter that exits is restarted, and its unfinished line isn't used" {
   expect starts() == ["0 0", "1 2"] and listing() == "part-0.ts gap.ts part-2.ts"
   expect logged("exited") == [",\"status\":\"exit code {code}\",\"rendition\":\"hd\"}"]
   expect logged("segmenter output") == [output_record("part 1 0.5"), output_record("bye")]
+}
+
+test "a segmenter that's killed is restarted, and the log names the signal" {
+  script_then_exit([:stdout("part 0 1\n"), :sleep(1s)], "a")
+  Exec.wait.answer_next(:killed(9))
+  script([], "a")
+  run_for(5s, defaults("-r a=1"))
+  expect messages() == ["started", "exited", "gap", "restarted"] and starts("a") == ["0 0", "1 2"]
+  expect logged("exited") == [`,"status":"signal 9","rendition":"a"}`]
 }
 
 test "a segmenter that keeps failing adds one gap for each segment target" {

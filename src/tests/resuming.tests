@@ -1,10 +1,11 @@
 // How the packager's next run carries on from what the last one left.
 import io
 import ../folder
-import ../main { run_command, run_for, short_targets }
+import ../main { defaults, run_command, run_for, short_targets }
 import ../media
 import ../root { Root }
 import ./helpers/log { logged }
+import ./helpers/media_files { leave_two_streams }
 import ./helpers/playlists { files_in, listing }
 import ./helpers/segmenters { script, starts, steady }
 
@@ -17,6 +18,33 @@ test "the packager's next run carries on after a gap" {
   run_for(700ms, short_targets())
   expect starts() == ["0 0", "2 4"] and logged("gap") == [`,"segment":1,"rendition":"hd"}`]
   expect listing() == "part-0.ts part-1.ts segment-0.ts part-2.ts gap.ts part-4.ts part-5.ts"
+}
+
+test "a rendition that's left out of a run is left alone, and carries on in a later one" {
+  leave_two_streams()
+  for name in ["a", "a", "b"] { script([], name) }
+  files = copy Fs.files
+  run_for(1s, defaults("-r a=2"))
+  expect starts("a") == ["0 0", "7 25"] and starts("b") == ["0 0"]
+  expect io.read_text("live/index.m3u8")
+    == "#EXTM3U\n#EXT-X-STREAM-INF:BANDWIDTH=2\na/playlist.m3u8\n"
+  expect Fs.files.filter((path, _) => path.starts_with("live/b/"))
+    == files.filter((path, _) => path.starts_with("live/b/"))
+
+  run_for(1s, defaults("-r a=1 -r b=1"))
+  expect starts("a") == ["0 0", "7 25", "8 26"] and starts("b") == ["0 0", "7 25"]
+}
+
+test "an expired file that can't be removed is logged for each playlist" {
+  script(steady(9))
+  script([:stdout("part 8 0.5\n")])
+  run_for(3.7s, short_targets())
+  Fs.files["live/hd/segment-0.ts/inside"] = []
+  run_for(1s, short_targets())
+
+  // The record for a run's first playlist has no rendition.
+  error = `,"error":"\"live/hd/segment-0.ts\": the folder isn't empty"`
+  expect logged("can't remove an expired file") == ["{error}}", "{error},\"rendition\":\"hd\"}"]
 }
 
 test "no number that a player has seen is used again, whenever the power fails" {
@@ -71,7 +99,8 @@ test "a window whose numbers have run out isn't saved" {
   )
   run_for(3s, short_targets())
   expect listing() == "gap.ts part-72057594037927936.ts"
-  expect logged("can't publish").first() is some(record) and record.contains("out of range")
+  expect logged("can't publish").first()
+    == `,"error":"DamagedWindow { file: \"live/hd/window.json\", reason: \"a number is out of range\" }","rendition":"hd"}`
   (out, _lock) = Root.lock("live", ["hd"])
   expect folder.Folder.new(out, "hd").load_window()?.next_part == 72_057_594_037_927_936
 }

@@ -7,11 +7,11 @@ import sim
 import system
 import tasks
 import ../main { defaults, run_command, run_for, run_while, short_targets }
-import ./helpers/log { logged, messages }
+import ./helpers/log { logged, messages, records }
 import ./helpers/media_files { put_file, script_lines, write_and_watch }
 import ./helpers/playlists { listing }
 import ./helpers/segmenters {
-  announcements, script, script_silence, script_then_exit, starts, steady,
+  announcements, in_real_time, script, script_silence, script_then_exit, starts, steady,
 }
 
 with main
@@ -21,6 +21,24 @@ test "two renditions can't share a folder through a link" {
   io.make_folders("live/720p")
   file_details.make_symlink("720p", "live/hd")
   expect run_command(1s, short_targets("-r 720p=1 -r hd=1")) == 1 and Exec.calls.is_empty()
+}
+
+test "the log names two renditions that share a folder in the command line's order" {
+  script_silence()
+  io.make_folders("live/a")
+  file_details.make_symlink("a", "live/b")
+  (first, second) = each(("a", "b"), ("b", "a"))
+  expect run_command(1s, defaults("-r {first}=1 -r {second}=1")) == 1
+  expect records()
+    == ["\"two renditions share a folder\",\"first\":\"{first}\",\"second\":\"{second}\"}"]
+}
+
+test "a plain file can't be a rendition's folder" {
+  script_silence()
+  io.make_folders("live/a")
+  io.save("live/b", "")
+  expect run_command(1s, defaults(each("-r a=1 -r b=1", "-r b=1 -r a=1"))) == 1
+  expect messages() == ["can't use the folder"]
 }
 
 test "the packager starts just if each rendition's name leads to a folder of its own" {
@@ -244,6 +262,25 @@ test "a rendition stays out of another's folder, whatever it's doing when the li
   expect messages(about: "sd") == ["started"] and logged("can't measure the folder").is_empty()
 }
 
+test "a rendition whose folder is removed waits until it's made again" {
+  sim.set_max_delay(0ms)
+  script(in_real_time(announcements(parts: 2)), "a")
+  script([], "a")
+  run_while(6.5s, defaults("-r a=1"), () => {
+    _ = tasks.sleep(1.5s)
+    io.remove_tree("live/a")
+    _ = tasks.sleep(400ms)
+    expect messages() == ["started"]
+
+    _ = tasks.sleep(3.6s)
+    expect messages() == ["started", "can't publish", "gap"] + List<Text>.filled(4, "can't publish")
+    expect not io.exists("live/a") and starts("a") == ["0 0"]
+    io.make_folders("live/a")
+  })
+
+  expect listing("a") == "part-0.ts part-1.ts gap.ts part-3.ts" and starts("a") == ["0 0", "1 3"]
+}
+
 test "a new, empty folder is used at once, and one with another stream only after a gap" {
   script(steady(9))
   script([])
@@ -259,6 +296,9 @@ test "a new, empty folder is used at once, and one with another stream only afte
 
   expect starts() == if has_stream { ["0 0", "2 8"] } else { ["0 0"] }
   expect listing().ends_with(if has_stream { "gap.ts part-8.ts" } else { "segment-2.ts part-6.ts" })
+
+  replaced = `,"error":"the rendition's folder has been replaced by another","rendition":"hd"}`
+  expect logged("can't publish") == if has_stream { [replaced] } else { [] }
 }
 
 test "two renditions whose folders are swapped both carry on after a gap" {

@@ -5,7 +5,7 @@ import sim
 import tasks
 import ../main { clock_at_noon, defaults, run_command, run_for, run_while, short_targets }
 import ./helpers/log { logged }
-import ./helpers/playlists { listing, playlist_of, tagged, times_of_day }
+import ./helpers/playlists { listing, parts, playlist_of, tagged, times_of_day }
 import ./helpers/segmenters {
   announcements, in_real_time, printed, script, script_then_exit, starts,
 }
@@ -109,6 +109,23 @@ test "a segmenter that ran ahead of the clock is followed by the shortest gap"
   expect starts() == ["0 0", "3 9"] and tagged("#EXTINF:") == ["4,", "4,", "0.001,"]
   expect times_of_day() == ["12:00:00.000Z", "12:00:04.000Z", "12:00:08.000Z", "12:00:08.001Z"]
   expect logged("gap") == [`,"segment":2,"gaps":1,"rendition":"hd"}`]
+}
+
+test "the time that a segmenter fell behind the clock is listed as gaps when it's restarted"
+    with Clock = clock_at_noon() {
+  sim.set_max_delay(0ms)
+  var steps = List<ScriptStep>()
+  for part in 0..4 {
+    steps.append([:sleep(if part == 0 { 1s } else { 3s }), :stdout("part {part} 1\n")])
+  }
+
+  script_then_exit(steps + [:stdout("segment 0\n")], "a")
+  script([], "a")
+  run_for(11s, defaults("--switchable -r a=1"))
+
+  expect listing("a") == "{parts(0, 3)} segment-0.ts gap.ts gap.ts part-5.ts"
+  expect tagged("#EXTINF:", "a") == ["4,", "4,", "2,"] and starts("a") == ["0 0", "3 5"]
+  expect logged("gap") == [`,"segment":1,"gaps":2,"rendition":"a"}`]
 }
 
 test "with no date yet, an outage runs from the packager's start until the segmenter is gone"

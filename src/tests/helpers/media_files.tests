@@ -3,10 +3,10 @@ import exec { ScriptStep }
 import io
 import sim
 import tasks
-import ../../main { defaults, run_while }
+import ../../main { defaults, run_for, run_while }
 import ./log { logged }
 import ./playlists { listing, playlist_of }
-import ./segmenters { script }
+import ./segmenters { announcements, script }
 
 with main
 
@@ -56,4 +56,16 @@ pub fn run_through(lines: [Text], options: Str) -> Map<Text, Seen> {
   sim.set_max_delay(0ms)
   script_lines(lines)
   run_while(1s * lines.size, defaults("-r hd=1 {options}"), () => write_and_watch(lines))
+}
+
+// Leaves a stream in live/a and in live/b, each of this many whole segments.
+pub fn leave_two_streams(segments: Int = 6) {
+  sim.set_max_delay(0ms)
+  lines = announcements(parts: 4 * segments)
+  for name in ["a", "b"] { script_lines(lines, name) }
+  _ = tasks.all(
+    () => write_and_watch(lines, "a"),
+    () => write_and_watch(lines, "b"),
+    () => run_for(1s * lines.size, defaults("-r a=1 -r b=1")),
+  )
 }
