@@ -7,28 +7,13 @@ import logging
 import tasks
 import ./cap { StoredFile }
 import ./media { MediaFile }
-import ./playlist { Name, Rendition, Report }
+import ./playlist { Name, Report }
 import ./reports { Edges }
 import ./root { FolderLock, Replaced, Root }
 import ./window { Window }
 
-// Saves the multivariant playlist, beside the renditions' folders.
-pub fn save_index(out: Path, renditions: [Rendition]) {
-  claim never uses files except [io.save]
-
-  io.save(index_path(out), playlist.index(renditions))
-}
-
-fn index_path(out: Path) -> Path { "{out}/index.m3u8" }
-
 // A save that's begun and then abandoned changes nothing, but fails if it isn't allowed.
-data Abandoned {}
-
-pub fn check_can_save_index(out: Path) {
-  claim never uses files except [io.save_with]
-
-  io.save_with(index_path(out), _ => fail Abandoned {}) catch Abandoned(_) {}
-}
+pub data Abandoned {}
 
 pub type Folder { root: Root, name: Name, pub readonly path: Path, lock: FolderLock? }
   // A folder stays one rendition's, wherever that name comes to lead.

@@ -11,6 +11,7 @@ import unix { Stderr }
 import ./cap { Cap }
 import ./dates { Date }
 import ./folder
+import ./index
 import ./log_writer { Pending }
 import ./media { Seconds }
 import ./playlist { BitsPerSecond, Name, Rendition }
@@ -27,8 +28,8 @@ claim never uses files except [
   io.make_folders,
   io.lock,
   Root.open_folder,
-  folder.check_can_save_index,
-  folder.save_index,
+  index.check_can_save,
+  index.save,
   folder.Folder.check_can_publish,
   folder.Folder.publish,
   exec.check_exists,
@@ -107,7 +108,7 @@ fn serve(options: Options) {
   // Nothing is saved until the segmenter has been found, and every rendition has been accepted.
   claim before folder.Folder.publish(_, _) { exec.check_exists returned _ }
   claim before supervisor.prepare(_, _, _) {
-    folder.Folder.publish never called and folder.save_index never called
+    folder.Folder.publish never called and index.save never called
   }
 
   settings = options.settings(dates.now())
@@ -121,12 +122,12 @@ fn serve(options: Options) {
 
   out.make_folders()
   prepared = names.map(name => supervisor.prepare(out, name, settings))
-  folder.check_can_save_index(out.path)
+  index.check_can_save(out.path)
 
   with Edges = SavedEdges.new(names), Uptime = Stopwatch.new() {
     var supervisors = List<Supervisor>()
     for each in take prepared { supervisors.push(Supervisor.open(each)) }
-    folder.save_index(out.path, renditions)
+    index.save(out.path, renditions)
     tasks.cancel_when(
       () => tasks.each(edit supervisors, (_, edit each) => each.run()),
       uptime.keep_ticking,
