@@ -1,5 +1,5 @@
 // A rendition's folder, where the segmenter writes media files and the packager writes the
-// playlist.
+// playlist. All that's read, saved or removed here goes through `FolderLock.open`.
 import file_details
 import io
 import json
@@ -9,45 +9,42 @@ import ./cap { StoredFile }
 import ./media { MediaFile }
 import ./playlist { Name, Report }
 import ./reports { Edges }
-import ./root { FolderLock, Replaced, Root }
+import ./locks { FolderLock, Root }
 import ./window { Window }
 
 // A save that's begun and then abandoned changes nothing, but fails if it isn't allowed.
 pub data Abandoned {}
 
-pub type Folder { root: Root, name: Name, pub readonly path: Path, lock: FolderLock? }
+pub type Folder { lock: FolderLock, pub readonly path: Path }
   // A folder stays one rendition's, wherever that name comes to lead.
   claim every method { @is_same_as(old self) }
 
-pub spec fn Folder.is_same_as(self, other: Folder) -> Bool {
-  @root == other.root and @name == other.name and @path == other.path
-}
-
 pub fn Folder.new(root: Root, name: Name) -> Folder {
-  Folder { root, name, path: root.path_of(name), lock: root.lock_folder(name) }
+  lock = FolderLock.new(root, name)
+  Folder { path: lock.path(), lock }
 }
 
-// If the name has come to lead to another folder, moves the lock there and returns true. Fails if
-// there's none, or if it's in use.
-pub fn Folder.relock(edit self) -> Bool {
-  if @lock is some(held) and @root.leads_to(@name, held) { return false }
+// What a rendition's folder is wanted for next.
+pub type Purpose =
+  | segmenter  // to start one, or to publish what it has announced
+  | gap        // to publish a gap, while no segmenter is running
 
-  // Letting go first allows two renditions to swap folders.
-  @lock = none
-  @lock = @root.lock_folder(@name)
-  true
+// The name now leads to a folder that has a stream, whose parts the hint has yet to skip.
+pub data OtherStream {}
+
+pub OtherStream is Shown {
+  fn text(self) -> LogLine { "the rendition's folder has been replaced by another" }
 }
 
-// Fails unless a segmenter may write here. It can't go on in a new folder that has another stream,
-// whose parts the hint has yet to skip.
-pub fn Folder.relock_for_segmenter(edit self) {
-  if @relock() and @open().exists(window_file_name) { fail Replaced.folder }
-}
+// Makes sure that the locked folder is the one that the name leads to now, and suits the purpose.
+// This comes first each time that a running rendition goes back to its folder.
+pub fn Folder.relock(edit self, purpose: Purpose) {
+  claim if succeeds { @is_locked() }
 
-// All that's read, saved or removed for a rendition goes through this.
-fn Folder.open(self) -> io.Folder {
-  lock = @lock else fail Replaced.folder
-  @root.open_folder(@name, lock)
+  has_moved = @lock.follow_name()
+  if has_moved and purpose is :segmenter and @lock.open().exists(window_file_name) {
+    fail OtherStream {}
+  }
 }
 
 const window_file_name = "window.json"
@@ -72,7 +69,7 @@ pub fn Folder.load_window(self) -> Window? {
   }
 
   file = @window_file()
-  opened = @open()
+  opened = @lock.open()
   saved = opened.read(window_file_name) catch io.Error { reason: :missing, .. } {
     if not @has_stream() { return none }
     fail DamagedWindow { file, reason: "it's missing, but the folder has a playlist or a segment" }
@@ -85,18 +82,18 @@ pub fn Folder.load_window(self) -> Window? {
 
 // Whether a new stream would reuse segment numbers here. Parts don't count, as the hint skips them.
 fn Folder.has_stream(self) -> Bool {
-  opened = @open()
+  opened = @lock.open()
   opened.exists(playlist.file_name)
     or media_files_in(opened).any(file => file is :segment(_) and size_of(opened, file) is not none)
 }
 
 // Fails if this window, or any file that publishing it would save, is bound to be refused.
 pub fn Folder.check_can_publish(self, window: Window) {
-  claim never uses files except [Folder.open, io.Folder.save_with]
+  claim never uses files except [FolderLock.open, io.Folder.save_with]
 
   @check_range(window)
   for name in [window_file_name, playlist.file_name] {
-    @open().save_with(name, fill: _ => fail Abandoned {}) catch Abandoned(_) {}
+    @lock.open().save_with(name, fill: _ => fail Abandoned {}) catch Abandoned(_) {}
   }
 }
 
@@ -120,7 +117,7 @@ fn Folder.window_file(self) -> Text {
 pub fn Folder.publish(self, window: Window) {
   claim never uses files except [
     files.read,
-    Folder.open,
+    FolderLock.open,
     Folder.save_window,
     Folder.save_playlist,
     remove,
@@ -151,27 +148,27 @@ pub fn Folder.publish(self, window: Window) {
   // The others only hear of an edge once it's on disk, and this playlist only reports what it
   // heard.
   claim before Edges.record(name, edge) {
-    name == @name
+    name == @lock.name
       and Folder.save_playlist(self, window) returned _
       and if edge is some(listed) { window.ends_at(listed) } else { window.segments.is_empty() }
   }
 
   claim before Folder.save_playlist(_, _, others) {
-    last Edges.reports_for(@name) returned heard and others == heard
+    last Edges.reports_for(@lock.name) returned heard and others == heard
   }
 
   // A save can take a while, so each step opens the folder again, which checks it.
   @save_window(window)
-  @save_playlist(window, Edges.reports_for(@name))
-  opened = @open()
-  if window.limits.is_switchable { Edges.record(@name, window.live_edge()) }
+  @save_playlist(window, Edges.reports_for(@lock.name))
+  opened = @lock.open()
+  if window.limits.is_switchable { Edges.record(@lock.name, window.live_edge()) }
   for file in media_files_in(opened) {
     if window.has_expired(file) { remove(opened, file) }
   }
 }
 
 fn Folder.save_window(self, window: Window) {
-  claim never uses files except [Folder.open, io.Folder.save]
+  claim never uses files except [FolderLock.open, io.Folder.save]
   claim before io.Folder.save(into, name, saved) {
     @has_opened(into)
       and name == "window.json"
@@ -182,11 +179,11 @@ fn Folder.save_window(self, window: Window) {
   claim if succeeds { io.Folder.save(durable: true) returned _ }
 
   @check_range(window)
-  @open().save(window_file_name, json.encode(window))
+  @lock.open().save(window_file_name, json.encode(window))
 }
 
 fn Folder.save_playlist(self, window: Window, others: [Report]) {
-  claim never uses files except [Folder.open, io.Folder.save]
+  claim never uses files except [FolderLock.open, io.Folder.save]
   claim before io.Folder.save(into, name, saved) {
     @has_opened(into)
       and name == "playlist.m3u8"
@@ -195,11 +192,11 @@ fn Folder.save_playlist(self, window: Window, others: [Report]) {
 
   claim if succeeds { io.Folder.save(durable: true) returned _ }
 
-  @open().save(playlist.file_name, playlist.of_window(window, others))
+  @lock.open().save(playlist.file_name, playlist.of_window(window, others))
 }
 
 // These include files that a segmenter wrote and never announced.
-pub fn Folder.media_files(self) -> List<MediaFile> { media_files_in(@open()) }
+pub fn Folder.media_files(self) -> List<MediaFile> { media_files_in(@lock.open()) }
 
 fn media_files_in(opened: io.Folder) -> List<MediaFile> {
   opened.list_names().filter_map(name => MediaFile.of_name(name))
@@ -209,7 +206,7 @@ const files_per_turn = 1000
 
 // The media files with their sizes.
 pub fn Folder.measure(self) -> List<StoredFile> {
-  opened = @open()
+  opened = @lock.open()
   var files = List<StoredFile>()
   for index, file in media_files_in(opened) {
     // Each lookup blocks the other renditions, and a long window has many.
@@ -237,8 +234,12 @@ fn remove(opened: io.Folder, file: MediaFile) {
   }
 }
 
+pub spec fn Folder.is_locked(self) -> Bool { @lock.is_held() }
+
+pub spec fn Folder.is_same_as(self, other: Folder) -> Bool {
+  @lock.is_same_as(other.lock) and @path == other.path
+}
+
 spec fn Folder.has_opened(self, opened: io.Folder) -> Bool {
-  any Root.open_folder(_, name, lock) returned found {
-    name == @name and @lock is some(held) and identical(lock, held) and identical(found, opened)
-  }
+  any FolderLock.open(lock) returned found { identical(lock, @lock) and identical(found, opened) }
 }

@@ -1,5 +1,6 @@
 import system { FakeDisk, FakeLog }
 import unix { FileInfo }
+import ./locks { Replaced }
 import ./samples { add_segments, tell, window_after }
 import ./window { Limits }
 

@@ -16,7 +16,7 @@ import ./log_writer { Pending }
 import ./media { Seconds }
 import ./playlist { BitsPerSecond, Name, Rendition }
 import ./reports { Edges, SavedEdges }
-import ./root { InUse, Replaced, Root, SharedFolder }
+import ./locks { FolderLock, InUse, Replaced, Root, SharedFolder }
 import ./segmenter { Job }
 import ./supervisor { Settings, Supervisor }
 import ./uptime { Stopwatch, Uptime }
@@ -27,7 +27,7 @@ claim never uses files except [
   files.read,
   io.make_folders,
   io.lock,
-  Root.open_folder,
+  FolderLock.open,
   index.check_can_save,
   index.save,
   folder.Folder.check_can_publish,
@@ -36,7 +36,10 @@ claim never uses files except [
   exec.start,
 ]
 
-// They also cover all that's reported about a rendition.
+// A rendition that has let go of its folder doesn't open it before it has been locked again.
+claim before FolderLock.open(lock) { lock.is_held() }
+
+// The claims on `publish` also cover all that's reported about a rendition.
 claim never uses Edges.record except [folder.Folder.publish]
 
 // And the supervisor's claims cover every call of `publish`, and every start of a segmenter.

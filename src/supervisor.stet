@@ -9,7 +9,7 @@ import ./dates { Date }
 import ./folder { Folder }
 import ./media { Announcement, Number }
 import ./playlist { Name }
-import ./root { Root }
+import ./locks { Root }
 import ./segmenter { CannotStart, Job, Segmenter }
 import ./uptime { Uptime }
 import ./window { Limits, Window }
@@ -34,6 +34,7 @@ pub type Supervisor { name: Name, settings: Settings, folder: Folder, window: Wi
 
 // A rendition that has been accepted, with a first window that nobody has seen yet.
 pub type Prepared { supervisor: Supervisor, first_gap: Number? }
+  claim @supervisor.folder.is_locked()
 
 // Works out the rendition's first window, which follows on from an earlier run's. It saves and logs
 // nothing, since the run may yet be refused for another rendition.
@@ -151,10 +152,10 @@ pub fn Supervisor.run(edit self) {
 // Returns once the segmenter is gone, so two never write to the folder at the same time.
 fn Supervisor.run_segmenter(edit self, restarts: Int) {
   claim after Segmenter.start(_, _) returned _ { Segmenter.stop called }
-  claim before Segmenter.start(_, _) { Folder.relock_for_segmenter returned _ }
+  claim before Segmenter.start(_, _) { Folder.relock(purpose: :segmenter) returned _ }
 
   // The folder may have been replaced during the wait for this start.
-  @folder.relock_for_segmenter() catch e { return log_failure("can't publish", "{e}") }
+  @folder.relock(:segmenter) catch e { return log_failure("can't publish", "{e}") }
 
   var process = Segmenter.start(@settings.program, @job())
   logging.log(:info, if restarts == 0 { "started" } else { "restarted" }, numbers: [
@@ -291,13 +292,13 @@ fn Supervisor.publish_gap(edit self) -> Bool {
 }
 
 fn Supervisor.publish_announced(edit self) {
-  @folder.relock_for_segmenter()
+  @folder.relock(:segmenter)
   @apply_cap()
   @folder.publish(@window)
 }
 
 fn Supervisor.publish_between_segmenters(edit self) {
-  _ = @folder.relock()
+  @folder.relock(:gap)
   @skip_parts_on_disk()
   @apply_cap()
   @folder.publish(@window)

@@ -3,7 +3,7 @@ import io
 import ../folder
 import ../main { defaults, run_command, run_for, short_targets }
 import ../media
-import ../root { Root }
+import ../locks { Root }
 import ./helpers/log { logged }
 import ./helpers/media_files { leave_two_streams }
 import ./helpers/playlists { files_in, listing }
