@@ -49,7 +49,23 @@ pub fn Folder.relock(edit self, purpose: Purpose) {
 
 const window_file_name = "window.json"
 
+// There's no window.json, though the folder has a stream.
+pub data MissingWindow { file: Text }
+
+// window.json can't be decoded, or breaks a window's rules.
 pub data DamagedWindow { file: Text, reason: LogLine }
+
+// A window that was loaded, or is about to be saved, has too large a number or date.
+pub data WindowOutOfRange { file: Text }
+
+pub const out_of_range_reason: LogLine = "a number is out of range"
+
+// A `can't publish` record has this text, which the log's readers may match on.
+pub WindowOutOfRange is Shown {
+  fn text(self) -> LogLine {
+    "{DamagedWindow { file: @file, reason: out_of_range_reason }}"
+  }
+}
 
 // Returns the window that an earlier run last published here, if any.
 pub fn Folder.load_window(self) -> Window? {
@@ -72,7 +88,7 @@ pub fn Folder.load_window(self) -> Window? {
   opened = @lock.open()
   saved = opened.read(window_file_name) catch io.Error { reason: :missing, .. } {
     if not @has_stream() { return none }
-    fail DamagedWindow { file, reason: "it's missing, but the folder has a playlist or a segment" }
+    fail MissingWindow { file }
   }
 
   window = json.decode_saved<Window>(saved) catch e { fail DamagedWindow { file, reason: "{e}" } }
@@ -99,9 +115,7 @@ pub fn Folder.check_can_publish(self, window: Window) {
 
 // Saving checks this too, so the packager never saves a window that it would refuse to load.
 fn Folder.check_range(self, window: Window) {
-  if not window.is_in_range() {
-    fail DamagedWindow { file: @window_file(), reason: "a number is out of range" }
-  }
+  if not window.is_in_range() { fail WindowOutOfRange { file: @window_file() } }
 }
 
 fn Folder.window_file(self) -> Text {

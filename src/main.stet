@@ -154,8 +154,10 @@ fn serve_and_report(options: Options) -> u8 {
       ])
       Replaced(error) => logging.error("can't use the folder", [("error", "{error}")])
       io.Error(error) => logging.error("can't use the folder", [("error", "{error}")])
-      folder.DamagedWindow(damage) =>
-        logging.error("can't resume", [("file", "{damage.file}"), ("error", damage.reason)])
+      folder.MissingWindow(error) =>
+        log_cannot_resume(error.file, "it's missing, but the folder has a playlist or a segment")
+      folder.DamagedWindow(error) => log_cannot_resume(error.file, error.reason)
+      folder.WindowOutOfRange(error) => log_cannot_resume(error.file, folder.out_of_range_reason)
       segmenter.CannotStart(error) =>
         logging.error("can't start the segmenter", [("error", error.reason)])
     }
@@ -164,6 +166,10 @@ fn serve_and_report(options: Options) -> u8 {
   }
 
   0
+}
+
+fn log_cannot_resume(file: Str, reason: LogLine) {
+  logging.error("can't resume", [("file", "{file}"), ("error", reason)])
 }
 
 fn serve_with_queued_log(options: Options) -> u8 {
