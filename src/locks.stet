@@ -45,7 +45,7 @@ fn Root.check_is_ours(self) {
   if identity_at_path(@path) != @locked { fail Replaced.out }
 }
 
-pub fn Root.path_of(self, name: Name) -> Path { "{@path}/{name}" }
+fn Root.path_of(self, name: Name) -> Path { "{@path}/{name}" }
 
 // Gives each rendition a folder of its own, as a run starts. Locking would also find one that's
 // shared, but this names the two renditions in the command line's order, whichever is the link.

@@ -1,7 +1,7 @@
 // The machine that the whole packager is tested on, with a fake disk, scripted segmenters and
 // simulated time, and the ways to run it there. A file of tests gets it by `with main`.
 import clock { FakeClock, FakeRandom }
-import exec { FakeExec, FakeStreams, Scripts }
+import exec { FakeExec, FakeStreams, Script, Scripts }
 import net
 import sim
 import sockets { FakeSignals }
@@ -11,12 +11,19 @@ import ./samples { noon }
 
 with Env = FakeEnv { vars: Map(), arguments: [] },
   Fs, Disk, Disks, FileInfo, FileControl = FakeDisk.new(),
-  Exec, Scripts = FakeExec.new(),
+  Exec, Scripts = exec_with_segmenter(),
   Net = FakeStreams.new(),
   Signals = FakeSignals.new(),
   Random = FakeRandom.new(),
   Log = FakeLog.new(),
   LogStream = LogReader {}
+
+// The segmenter can be found, but exits at once unless a test has given it a script.
+fn exec_with_segmenter() -> FakeExec {
+  var fake = FakeExec.new()
+  fake.register("cut", Script { code: 127 })
+  fake
+}
 
 // Whatever reads the packager's standard error. Each write is of about 4 KB at most.
 pub data LogReader { time_per_write: Duration = 0s }

@@ -17,7 +17,7 @@ import ./media { Seconds }
 import ./playlist { BitsPerSecond, Name, Rendition }
 import ./reports { Edges, SavedEdges }
 import ./locks { FolderLock, InUse, Replaced, Root, SharedFolder }
-import ./segmenter { Job }
+import ./segmenter
 import ./supervisor { Settings, Supervisor }
 import ./uptime { Stopwatch, Uptime }
 import ./window { Capacity, Limits }
@@ -43,7 +43,7 @@ claim before FolderLock.open(lock) { lock.is_held() }
 claim never uses Edges.record except [folder.Folder.publish]
 
 // And the supervisor's claims cover every call of `publish`, and every start of a segmenter.
-claim never uses folder.Folder.publish except [Supervisor.open, Supervisor.run]
+claim never uses folder.Folder.publish except [supervisor.publish_first, Supervisor.run]
 claim never uses segmenter.Segmenter.start except [Supervisor.run]
 
 // Gathers the parts from one segmenter per rendition into low-latency HLS playlists.
@@ -118,18 +118,14 @@ fn serve(options: Options) {
   renditions = options.renditions.map(((name, bandwidth)) => Rendition { name, bandwidth })
   names = renditions.map(each => copy each.name)
   (out, _lock) = Root.lock(options.out.path(), names)
-
-  // Every job runs the same program, so any will do.
-  job = Job { name: names[0], folder: out.path_of(names[0]), first_segment: 0, first_part: 0 }
-  segmenter.check_exists(settings.program, job)
-
+  segmenter.check_exists(settings.program)
   out.make_folders()
   prepared = names.map(name => supervisor.prepare(out, name, settings))
   index.check_can_save(out.path)
 
   with Edges = SavedEdges.new(names), Uptime = Stopwatch.new() {
     var supervisors = List<Supervisor>()
-    for each in take prepared { supervisors.push(Supervisor.open(each)) }
+    for each in take prepared { supervisors.push(supervisor.publish_first(each)) }
     index.save(out.path, renditions)
     tasks.cancel_when(
       () => tasks.each(edit supervisors, (_, edit each) => each.run()),

@@ -41,8 +41,8 @@ fn command(program: cli.Setting, job: Job) -> exec.Command {
 
 // Fails if the program is missing or may not be executed. It starts nothing, so it can't tell
 // whether the system will accept what's in the file.
-pub fn check_exists(program: cli.Setting, job: Job) {
-  exec.check_exists(command(program, job)) catch e { fail CannotStart { reason: "{e}" } }
+pub fn check_exists(program: cli.Setting) {
+  exec.check_exists("{program.setting()}") catch e { fail CannotStart { reason: "{e}" } }
 }
 
 pub fn Segmenter.start(program: cli.Setting, job: Job) -> Segmenter {

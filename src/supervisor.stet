@@ -6,7 +6,7 @@ import logging
 import tasks
 import ./cap { Cap }
 import ./dates { Date }
-import ./folder { Folder }
+import ./folder { Folder, Purpose }
 import ./media { Announcement, Number }
 import ./playlist { Name }
 import ./locks { Root }
@@ -71,8 +71,8 @@ pub fn prepare(root: Root, name: Name, settings: Settings) -> Prepared {
   Prepared { supervisor, first_gap }
 }
 
-// Publishes the rendition's first playlist.
-pub fn Supervisor.open(take prepared: Prepared) -> Supervisor {
+// Publishes the rendition's first playlist, after which it's ready to run.
+pub fn publish_first(take prepared: Prepared) -> Supervisor {
   // It carries on from the prepared window, and lists nothing more.
   spec first = (old prepared).supervisor
   claim before Folder.publish(folder, window) {
@@ -81,6 +81,7 @@ pub fn Supervisor.open(take prepared: Prepared) -> Supervisor {
       and window.follows(first.window)
       and every part in window.parts { first.window.parts.has(part) }
       and every segment in window.segments { first.window.segments.has(segment) }
+      and is_capped(window)
   }
 
   claim if succeeds {
@@ -89,11 +90,13 @@ pub fn Supervisor.open(take prepared: Prepared) -> Supervisor {
   }
 
   var supervisor = take prepared.supervisor
-  if prepared.first_gap is some(first_gap) {
-    with Log = log_fields(supervisor.name) { log_gap(first_gap, supervisor.window) }
+  with Log = log_fields(supervisor.name) {
+    if prepared.first_gap is some(first_gap) { log_gap(first_gap, supervisor.window) }
+    supervisor.apply_cap()
   }
 
-  supervisor.apply_cap()
+  // This isn't `Supervisor.publish`, since a folder that was replaced after it had been checked has
+  // to end the run, and since what this save logs has no rendition.
   supervisor.folder.publish(supervisor.window)
   supervisor
 }
@@ -101,15 +104,7 @@ pub fn Supervisor.open(take prepared: Prepared) -> Supervisor {
 // Runs one segmenter after another, until the task is canceled. Only fails if the first can't
 // start.
 pub fn Supervisor.run(edit self) {
-  // Every playlist carries on from the ones before it, and only adds what a segmenter announced.
-  claim before Folder.publish(folder, window) {
-    folder.is_same_as(old @folder)
-      and window.limits == old @settings.limits
-      and window.follows(old @window)
-  }
-
-  claim before Folder.publish(_, window) { adds_only_what_was_read(window, old @window) }
-  claim before Folder.publish(_, window) { follows_all_published(window) }
+  claim before Folder.publish(folder, window) { may_publish(folder, window, old self) }
 
   // A segmenter starts from the numbers that the playlist hints at, and a restart comes after a
   // gap.
@@ -126,9 +121,7 @@ pub fn Supervisor.run(edit self) {
   with Log = log_fields(@name) {
     var restarts = 0
     while not tasks.is_canceled() {
-      invariant @continues(old self)
-      invariant adds_only_what_was_read(@window, old @window)
-      invariant follows_all_published(@window)
+      invariant @is_in_step_since(old self)
       invariant if Segmenter.start called or Folder.publish called {
         last Folder.publish(_, shown) returned _ and shown == @window and @window.ends_with_gap()
       } else {
@@ -180,19 +173,12 @@ fn Supervisor.job(self) -> Job {
 // Publishes what the segmenter announces, until the task is canceled or something goes wrong, which
 // it logs. Lines that arrive together share one new playlist.
 fn Supervisor.follow(edit self, edit process: Segmenter) {
-  claim adds_only_what_was_read(@window, old @window) and follows_all_published(@window)
-  claim before Folder.publish(folder, window) {
-    folder.is_same_as(old @folder)
-      and window.limits == old @settings.limits
-      and window.follows(old @window)
-      and adds_only_what_was_read(window, old @window)
-      and follows_all_published(window)
-  }
+  claim @is_in_step_since(old self)
+  claim before Folder.publish(folder, window) { may_publish(folder, window, old self) }
 
   var deadline = Uptime.read() + @settings.stall_after
   loop {
-    invariant @continues(old self)
-    invariant adds_only_what_was_read(@window, old @window) and follows_all_published(@window)
+    invariant @is_in_step_since(old self)
 
     time_left = max(deadline - Uptime.read(), 0s)
     output = tasks.limit_waits(time_left, () => process.read())
@@ -205,7 +191,7 @@ fn Supervisor.follow(edit self, edit process: Segmenter) {
     if has_announced {
       // Nothing can expire until a playlist is saved, so a segmenter that ran on would fill the
       // disk.
-      @publish_announced() catch e { return log_failure("can't publish", "{e}") }
+      @publish(:segmenter) catch e { return log_failure("can't publish", "{e}") }
 
       // Counting from after the save keeps a slow disk from being taken for a stall.
       deadline = Uptime.read() + @settings.stall_after
@@ -264,24 +250,17 @@ fn Supervisor.publish_gap(edit self) -> Bool {
     last Folder.publish(_, shown) returned _ and shown == @window and @window.ends_with_gap()
   }
 
-  claim adds_only_what_was_read(@window, old @window) and follows_all_published(@window)
-  claim before Folder.publish(folder, window) {
-    folder.is_same_as(old @folder)
-      and window.limits == old @settings.limits
-      and window.follows(old @window)
-      and adds_only_what_was_read(window, old @window)
-      and follows_all_published(window)
-  }
+  claim @is_in_step_since(old self)
+  claim before Folder.publish(folder, window) { may_publish(folder, window, old self) }
 
   first_gap = @window.next_segment
   @window.mark_gap(@settings.started, dates.now())
   log_gap(first_gap, @window)
   loop {
-    invariant @continues(old self)
-    invariant adds_only_what_was_read(@window, old @window) and follows_all_published(@window)
+    invariant @is_in_step_since(old self)
     invariant @window.is_at_new_gap()
 
-    @publish_between_segmenters() catch e {
+    @publish(:gap) catch e {
       log_failure("can't publish", "{e}")
       if tasks.sleep(publish_retry_interval) is :woke { continue }
       return false
@@ -291,15 +270,10 @@ fn Supervisor.publish_gap(edit self) -> Bool {
   }
 }
 
-fn Supervisor.publish_announced(edit self) {
-  @folder.relock(:segmenter)
-  @apply_cap()
-  @folder.publish(@window)
-}
-
-fn Supervisor.publish_between_segmenters(edit self) {
-  @folder.relock(:gap)
-  @skip_parts_on_disk()
+// Takes the steps to each playlist after the first.
+fn Supervisor.publish(edit self, purpose: Purpose) {
+  @folder.relock(purpose)
+  if purpose is :gap { @skip_parts_on_disk() }
   @apply_cap()
   @folder.publish(@window)
 }
@@ -312,8 +286,8 @@ fn Supervisor.skip_parts_on_disk(edit self) {
   @window.skip_parts(on_disk)
 }
 
-// Call this just before each publish, which removes the files of whatever goes. It never fails,
-// since the cap mustn't cause a restart.
+// Trims the window, and the publish that follows removes the files. It never fails, since the cap
+// mustn't cause a restart.
 fn Supervisor.apply_cap(edit self) {
   // The window only changes if this rendition's own files are over the cap.
   claim identical(self, old self)
@@ -328,10 +302,8 @@ fn Supervisor.apply_cap(edit self) {
   claim every segment in @window.segments { (old @window).segments.has(segment) }
 
   max_bytes = @settings.max_bytes else return
-  with Log = log_fields(@name) {
-    files = @folder.measure() catch e { return log_failure("can't measure the folder", "{e}") }
-    if cap.trim(edit @window, files, max_bytes) is some(trimmed) { log_trimmed(trimmed) }
-  }
+  files = @folder.measure() catch e { return log_failure("can't measure the folder", "{e}") }
+  if cap.trim(edit @window, files, max_bytes) is some(trimmed) { log_trimmed(trimmed) }
 }
 
 fn log_fields(name: Name) -> logging.ExtraFields {
@@ -362,6 +334,31 @@ fn describe(status: exec.ExitStatus) -> LogLine {
     :killed(signal) => "signal {signal}"
     else => "{status}"
   }
+}
+
+// What has to hold before each playlist that's published once the supervisor was as `earlier`.
+spec fn may_publish(folder: Folder, window: Window, earlier: Supervisor) -> Bool {
+  carries_on(folder, window, earlier) and is_capped(window)
+}
+
+// The part of that which also holds between one playlist and the next.
+spec fn Supervisor.is_in_step_since(self, earlier: Supervisor) -> Bool {
+  carries_on(@folder, @window, earlier)
+}
+
+// Whether the window goes on from all the playlists before it, in the same folder, and only adds
+// what a segmenter announced.
+spec fn carries_on(folder: Folder, window: Window, earlier: Supervisor) -> Bool {
+  folder.is_same_as(earlier.folder)
+    and window.limits == earlier.settings.limits
+    and window.follows(earlier.window)
+    and adds_only_what_was_read(window, earlier.window)
+    and follows_all_published(window)
+}
+
+// Whether the window is just as the latest check of the cap left it.
+spec fn is_capped(window: Window) -> Bool {
+  last Supervisor.apply_cap(checked) returned _ and checked.window == window
 }
 
 spec fn Supervisor.continues(self, earlier: Supervisor) -> Bool {

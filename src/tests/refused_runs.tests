@@ -137,9 +137,9 @@ fn any_obstacle() -> Obstacle {
 
 // Sets it up, for b if it's about one rendition.
 fn Obstacle.put_in_place(self) {
-  if self is not :missing_segmenter { script_silence() }
+  script_silence()
   match self {
-    :missing_segmenter => {}
+    :missing_segmenter => Exec.scripts.clear()
     :segmenter_without_permission => {
       Exec.find.answer_next(:failed(:denied))
       Exec.spawn.answer_next(:failed(:denied))

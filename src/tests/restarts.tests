@@ -77,7 +77,7 @@ test "a segmenter that keeps failing adds one gap for each segment target" {
 
 test "a restart that fails is tried again" {
   script([])
-  Exec.register_once("cut", Script { runnable: false })
+  Exec.register_once("cut", Script { runnable: false }, ["hd"])
   script([:stdout("part 2 0.5\n")])
   run_for(8s, short_targets())
   expect listing() == "gap.ts gap.ts part-2.ts part-3.ts"
