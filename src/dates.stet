@@ -8,6 +8,12 @@ pub type Date = Seconds
 // Reads the clock, in whole milliseconds.
 pub fn now() -> Date { Date.units(Clock.now().ms() * 1000) }
 
+// When a segmenter's first segment begins, given when its first part was read and how long that is.
+pub fn of_first_segment(read_at: Date, part_length: Seconds, previous_end: Date?) -> Date {
+  by_clock = read_at - part_length
+  max(by_clock, previous_end else by_clock)
+}
+
 // Whether it's in the years 0 to 9999, since a playlist has four digits for that.
 pub fn is_printable(date: Date) -> Bool { -62_167_219_200 <= date < 253_402_300_800 }
 

@@ -3,6 +3,7 @@
 import json { Json }
 import ./dates { Date }
 import ./media { Announcement, MediaFile, Number, Seconds }
+import ./outage { Outage }
 
 pub type Capacity = Int where it >= 1
 
@@ -140,6 +141,11 @@ fn Window.open_length(self) -> Seconds { @parts_of(@next_segment).sum(part => pa
 // Whether the newest thing that's listed is a gap.
 fn Window.is_at_gap(self) -> Bool { @segments.last()?.is_gap == true and not @has_open_parts() }
 
+// The clock dates each segmenter's first part. Each but a stream's first follows a gap.
+fn Window.needs_date_from_clock(self) -> Bool {
+  @limits.is_switchable and (@next_date is none or @is_at_gap())
+}
+
 // Lists what a segmenter has announced, or fails with a Refusal and changes nothing.
 pub fn Window.add(edit self, announcement: Announcement, read_at: Date) {
   // Nothing is listed but what was listed before, and what has just been announced.
@@ -174,10 +180,8 @@ pub fn Window.add(edit self, announcement: Announcement, read_at: Date) {
       if @open_length() + length >= @limits.too_long() { fail Refusal.long_segment }
       if @parts_of(@next_segment).size >= @limits.max_parts() { fail Refusal.too_many_parts }
 
-      // The clock dates each segmenter's first part. Each but a stream's first follows a gap.
-      if @limits.is_switchable and (@next_date is none or @is_at_gap()) {
-        began = read_at - length
-        @next_date = max(began, @next_date else began)
+      if @needs_date_from_clock() {
+        @next_date = dates.of_first_segment(read_at, length, previous_end: @next_date)
       }
 
       @parts.push(Part { number, segment: @next_segment, length, is_independent })
@@ -212,40 +216,7 @@ pub fn Window.mark_gap(edit self, started: Date, now: Date) {
   claim every part in @parts { (old @parts).has(part) }
   claim every segment in @segments { segment.is_gap or (old @segments).has(segment) }
 
-  if @limits.is_switchable {
-    start = @next_date else started
-    @next_date = start
-    @close_outage(max(now - start, max(@open_length(), shortest_outage)))
-  } else {
-    @close_segments(1, @gap_length(), is_gap: true)
-  }
-
-  @next_part += 1
-}
-
-const shortest_outage: Seconds = 0.001
-
-fn Window.gap_length(self) -> Seconds { max(@open_length(), @limits.segment_target) }
-
-// Lists an outage as gaps in a row. The last takes what's left once that would fit in a segment.
-fn Window.close_outage(edit self, length: Seconds) {
-  proved require @next_date is not none
-
-  var left = length
-  if left >= @limits.too_long() {
-    first = @gap_length()
-    @close_segments(1, first, is_gap: true)
-    left -= first
-  }
-
-  if left >= @limits.too_long() {
-    target = @limits.segment_target
-    count = (left - @limits.too_long()).units / target.units + 1
-    @close_segments(count, target, is_gap: true)
-    left -= target * count
-  }
-
-  @close_segments(1, left, is_gap: true)
+  @close_with_gaps(@outage(started, now))
 }
 
 // Carries on from where an earlier run of the packager stopped. What it listed may not fit other
@@ -254,9 +225,21 @@ pub fn Window.resume(edit self, limits: Limits, started: Date) {
   claim @limits == limits and @next_segment > old @next_segment and @next_part > old @next_part
   claim every part in @parts { (old @parts).has(part) }
   claim every segment in @segments { segment.is_gap or (old @segments).has(segment) }
+  claim @is_at_new_gap()
 
-  // Players have seen the open segment reach this far, even if its parts are about to go.
-  outage_end = if @next_date is some(date) { max(started, date + @open_length()) } else { started }
+  // An outage's gaps reach this run's start, as those of `mark_gap` reach the clock.
+  spec began = old @next_date else started
+  spec dated_length = if old @next_date is none { 0 } else { (old self).open_length() }
+  claim if @limits.is_switchable {
+    @next_date is some(end)
+      and end == max(started, began + max(dated_length, 0.001))
+      and every segment in @segments {
+        segment.number != old @next_segment or segment.date == began
+      }
+  }
+
+  // The outage ends as this run starts. It covers the open segment's parts, even if they now go.
+  outage = @outage(started, now: started)
   if limits != @limits {
     @expired_gaps += @segments.count(segment => segment.is_gap)
     @segments.clear()
@@ -265,7 +248,33 @@ pub fn Window.resume(edit self, limits: Limits, started: Date) {
     if not limits.is_switchable { @next_date = none }
   }
 
-  @mark_gap(started, outage_end)
+  @close_with_gaps(outage)
+}
+
+// What has been missed by now. Until something has a date, that's all since the packager started.
+fn Window.outage(self, started: Date, now: Date) -> Outage {
+  begins = @next_date else return Outage.new(started, now, open_length: 0)
+  Outage.new(begins, now, @open_length())
+}
+
+// Turns the open segment into a gap, and skips the hinted part. Only with --switchable does the
+// outage decide how many gaps there are, and how long.
+fn Window.close_with_gaps(edit self, outage: Outage) {
+  proved require @next_date is none or @next_date == outage.begins
+
+  target = @limits.segment_target
+  gap_length = max(@open_length(), target)
+  if @limits.is_switchable {
+    @next_date = outage.begins
+    gaps = outage.divide(first_length: gap_length, target, @limits.too_long())
+    if gaps.first is some(length) { @close_segments(1, length, is_gap: true) }
+    if gaps.full > 0 { @close_segments(gaps.full, target, is_gap: true) }
+    @close_segments(1, gaps.last, is_gap: true)
+  } else {
+    @close_segments(1, gap_length, is_gap: true)
+  }
+
+  @next_part += 1
 }
 
 // No stream counts this far, so a file with such a number is a stray. Jumping past it could use up
