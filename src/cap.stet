@@ -28,9 +28,9 @@ pub fn trim(edit window: Window, files: [StoredFile], cap: Cap) -> Trimmed? {
   // The use only stays over the cap if no whole segment is left, but for a gap that has to show.
   claim use_of(window, files) <= cap
     or window.segments.is_empty()
-    or (window.segments.size == 1 and window.is_at_new_gap())
+    or (window.segments.size == 1 and window.is_at_gap_spec())
 
-  claim if (old window).is_at_new_gap() { window.is_at_new_gap() }
+  claim if (old window).is_at_gap_spec() { window.is_at_gap_spec() }
 
   if use_of(window, files) <= cap or window.spare_segments() == 0 { return none }
 

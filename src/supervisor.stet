@@ -112,7 +112,7 @@ pub fn Supervisor.run(edit self) {
     if Segmenter.start called or Folder.publish called {
       last Folder.publish(_, shown) returned _
         and starts_at_hint(job, shown)
-        and shown.ends_with_gap()
+        and shown.last_segment_is_gap()
     } else {
       starts_at_hint(job, old @window)
     }
@@ -123,7 +123,9 @@ pub fn Supervisor.run(edit self) {
     while not tasks.is_canceled() {
       invariant @is_in_step_since(old self)
       invariant if Segmenter.start called or Folder.publish called {
-        last Folder.publish(_, shown) returned _ and shown == @window and @window.ends_with_gap()
+        last Folder.publish(_, shown) returned _
+          and shown == @window
+          and @window.last_segment_is_gap()
       } else {
         @window == old @window
       }
@@ -247,7 +249,7 @@ fn Supervisor.take_lines(edit self, lines: [Text], read_at: Date) -> Bool {
 // Keeps trying until the gap is in the playlist. Returns false if the task is canceled first.
 fn Supervisor.publish_gap(edit self) -> Bool {
   claim if result {
-    last Folder.publish(_, shown) returned _ and shown == @window and @window.ends_with_gap()
+    last Folder.publish(_, shown) returned _ and shown == @window and @window.last_segment_is_gap()
   }
 
   claim @is_in_step_since(old self)
@@ -258,7 +260,7 @@ fn Supervisor.publish_gap(edit self) -> Bool {
   log_gap(first_gap, @window)
   loop {
     invariant @is_in_step_since(old self)
-    invariant @window.is_at_new_gap()
+    invariant @window.is_at_gap_spec()
 
     @publish(:gap) catch e {
       log_failure("can't publish", "{e}")
@@ -297,7 +299,7 @@ fn Supervisor.apply_cap(edit self) {
         and cap.use_of(old @window, files) > max_bytes
     }
 
-  claim if (old @window).is_at_new_gap() { @window.is_at_new_gap() }
+  claim if (old @window).is_at_gap_spec() { @window.is_at_gap_spec() }
   claim every part in @window.parts { (old @window).parts.has(part) }
   claim every segment in @window.segments { (old @window).segments.has(segment) }
 

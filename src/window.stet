@@ -71,12 +71,15 @@ pub type Window {
     }
   }
 
-  // The limits bound a window's size, whatever a segmenter announces. Only the newest segments keep
-  // their parts, and none gets more than one for each millisecond that it may last.
+  // These two bound a window's size, whatever a segmenter announces. They restate
+  // `segments_with_parts` and `max_parts` in numbers of their own, so that a slip in either fails a
+  // proof. First, only the open segment and the newest three whole ones keep their parts.
   claim every method {
     @next_segment == old @next_segment or every part in @parts { part.segment >= @next_segment - 3 }
   }
 
+  // And a segment gets at most one part for each millisecond (1000 units) of its target, and of the
+  // 500 ms by which it may run over.
   claim every method {
     every part in @parts {
       (old @parts).has(part)
@@ -138,8 +141,12 @@ fn Window.has_open_parts(self) -> Bool { @parts.any(part => part.segment == @nex
 
 fn Window.open_length(self) -> Seconds { @parts_of(@next_segment).sum(part => part.length) }
 
-// Whether the newest thing that's listed is a gap.
-fn Window.is_at_gap(self) -> Bool { @segments.last()?.is_gap == true and not @has_open_parts() }
+// Whether the newest thing that's listed is a gap, which no part has followed yet.
+fn Window.is_at_gap(self) -> Bool {
+  claim result == @is_at_gap_spec()
+
+  @segments.last()?.is_gap == true and not @has_open_parts()
+}
 
 // The clock dates each segmenter's first part. Each but a stream's first follows a gap.
 fn Window.needs_date_from_clock(self) -> Bool {
@@ -199,7 +206,7 @@ pub fn Window.add(edit self, announcement: Announcement, read_at: Date) {
 // Gives up on the open segment and the hinted part, because their segmenter is gone. Players have
 // seen both numbers, so the next segmenter gets new ones. `started` is the packager's start.
 pub fn Window.mark_gap(edit self, started: Date, now: Date) {
-  claim @is_at_new_gap()
+  claim @is_at_gap_spec()
   claim if not @limits.is_switchable { @segments.last()?.number == old @next_segment }
 
   // An outage's gaps reach the clock, and only pass it to cover a millisecond or the open parts.
@@ -225,7 +232,7 @@ pub fn Window.resume(edit self, limits: Limits, started: Date) {
   claim @limits == limits and @next_segment > old @next_segment and @next_part > old @next_part
   claim every part in @parts { (old @parts).has(part) }
   claim every segment in @segments { segment.is_gap or (old @segments).has(segment) }
-  claim @is_at_new_gap()
+  claim @is_at_gap_spec()
 
   // An outage's gaps reach this run's start, as those of `mark_gap` reach the clock.
   spec began = old @next_date else started
@@ -314,7 +321,7 @@ pub fn Window.drop_oldest(edit self, count: Int) {
   claim @is_newer_end_of(old self, count)
 
   // However low a cap is, a restart still shows.
-  claim if (old self).is_at_new_gap() { @is_at_new_gap() }
+  claim if (old self).is_at_gap_spec() { @is_at_gap_spec() }
 
   @expire_segments(count)
   first = @first_segment()
@@ -414,12 +421,15 @@ pub spec fn Window.is_newer_end_of(self, earlier: Window, count: Int) -> Bool {
       == (earlier.limits, earlier.next_part, earlier.next_segment, earlier.next_date)
 }
 
-// Whether it ends with a gap, which no part has followed yet.
-pub spec fn Window.is_at_new_gap(self) -> Bool {
-  @ends_with_gap() and every part in @parts { part.segment != @next_segment }
+// What `is_at_gap` works out, worded apart from it for the claims.
+pub spec fn Window.is_at_gap_spec(self) -> Bool {
+  @last_segment_is_gap() and every part in @parts { part.segment != @next_segment }
 }
 
-pub spec fn Window.ends_with_gap(self) -> Bool { @segments.last() is some(last) and last.is_gap }
+// This goes on holding once parts have followed the gap.
+pub spec fn Window.last_segment_is_gap(self) -> Bool {
+  @segments.last() is some(last) and last.is_gap
+}
 
 // Whether this window's playlist lists the file.
 pub spec fn Window.lists(self, file: MediaFile) -> Bool {
