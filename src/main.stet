@@ -44,6 +44,7 @@ claim never uses Edges.record except [folder.Folder.publish]
 
 // And the supervisor's claims cover every call of `publish`, and every start of a segmenter.
 claim never uses folder.Folder.publish except [supervisor.publish_first, Supervisor.run]
+claim never uses folder.Folder.publish except [supervisor.publish_first, Supervisor.publish]
 claim never uses segmenter.Segmenter.start except [Supervisor.run]
 
 // Gathers the parts from one segmenter per rendition into low-latency HLS playlists.

@@ -121,7 +121,7 @@ pub fn Supervisor.run(edit self) {
   with Log = log_fields(@name) {
     var restarts = 0
     while not tasks.is_canceled() {
-      invariant @is_in_step_since(old self)
+      invariant may_publish(@folder, @window, old self)
       invariant if Segmenter.start called or Folder.publish called {
         last Folder.publish(_, shown) returned _
           and shown == @window
@@ -136,6 +136,8 @@ pub fn Supervisor.run(edit self) {
         log_failure("can't restart the segmenter", e.reason)
       }
 
+      // A gap's playlist carries on from this window, and so from all that this one does.
+      prove may_publish(@folder, @window, old self)
       proof window.follows_is_transitive(@window)
       if tasks.is_canceled() or not @publish_gap() { return }
       _ = tasks.sleep(max(next_start - Clock.monotonic(), 0s))
@@ -175,12 +177,12 @@ fn Supervisor.job(self) -> Job {
 // Publishes what the segmenter announces, until the task is canceled or something goes wrong, which
 // it logs. Lines that arrive together share one new playlist.
 fn Supervisor.follow(edit self, edit process: Segmenter) {
-  claim @is_in_step_since(old self)
+  claim may_publish(@folder, @window, old self)
   claim before Folder.publish(folder, window) { may_publish(folder, window, old self) }
 
   var deadline = Uptime.read() + @settings.stall_after
   loop {
-    invariant @is_in_step_since(old self)
+    invariant may_publish(@folder, @window, old self)
 
     time_left = max(deadline - Uptime.read(), 0s)
     output = tasks.limit_waits(time_left, () => process.read())
@@ -252,14 +254,14 @@ fn Supervisor.publish_gap(edit self) -> Bool {
     last Folder.publish(_, shown) returned _ and shown == @window and @window.last_segment_is_gap()
   }
 
-  claim @is_in_step_since(old self)
+  claim may_publish(@folder, @window, old self)
   claim before Folder.publish(folder, window) { may_publish(folder, window, old self) }
 
   first_gap = @window.next_segment
   @window.mark_gap(@settings.started, dates.now())
   log_gap(first_gap, @window)
   loop {
-    invariant @is_in_step_since(old self)
+    invariant may_publish(@folder, @window, old self)
     invariant @window.is_at_gap_spec()
 
     @publish(:gap) catch e {
@@ -274,6 +276,8 @@ fn Supervisor.publish_gap(edit self) -> Bool {
 
 // Takes the steps to each playlist after the first.
 fn Supervisor.publish(edit self, purpose: Purpose) {
+  claim before Folder.publish(_, window) { is_capped(window) }
+
   @folder.relock(purpose)
   if purpose is :gap { @skip_parts_on_disk() }
   @apply_cap()
@@ -338,19 +342,9 @@ fn describe(status: exec.ExitStatus) -> LogLine {
   }
 }
 
-// What has to hold before each playlist that's published once the supervisor was as `earlier`.
+// What has to hold before each publish, since the supervisor was as `earlier`: the window carries
+// on from every playlist before it, in the same folder, and only adds what a segmenter announced.
 spec fn may_publish(folder: Folder, window: Window, earlier: Supervisor) -> Bool {
-  carries_on(folder, window, earlier) and is_capped(window)
-}
-
-// The part of that which also holds between one playlist and the next.
-spec fn Supervisor.is_in_step_since(self, earlier: Supervisor) -> Bool {
-  carries_on(@folder, @window, earlier)
-}
-
-// Whether the window goes on from all the playlists before it, in the same folder, and only adds
-// what a segmenter announced.
-spec fn carries_on(folder: Folder, window: Window, earlier: Supervisor) -> Bool {
   folder.is_same_as(earlier.folder)
     and window.limits == earlier.settings.limits
     and window.follows(earlier.window)

@@ -206,22 +206,13 @@ pub fn Window.add(edit self, announcement: Announcement, read_at: Date) {
 // Gives up on the open segment and the hinted part, because their segmenter is gone. Players have
 // seen both numbers, so the next segmenter gets new ones. `started` is the packager's start.
 pub fn Window.mark_gap(edit self, started: Date, now: Date) {
-  claim @is_at_gap_spec()
+  claim @has_only_added_gaps(old self)
   claim if not @limits.is_switchable { @segments.last()?.number == old @next_segment }
 
   // An outage's gaps reach the clock, and only pass it to cover a millisecond or the open parts.
   spec began = old @next_date else started
-  claim if @limits.is_switchable {
-    every segment in @segments { segment.number != old @next_segment or segment.date == began }
-  }
-
-  claim if @limits.is_switchable {
-    @next_date is some(end) and end == max(now, began + max((old self).open_length(), 0.001))
-  }
-
-  claim @next_segment > old @next_segment and @next_part > old @next_part
-  claim every part in @parts { (old @parts).has(part) }
-  claim every segment in @segments { segment.is_gap or (old @segments).has(segment) }
+  spec ended = max(now, began + max((old self).open_length(), 0.001))
+  claim if @limits.is_switchable { @spans(old @next_segment, began, ended) }
 
   @close_with_gaps(@outage(started, now))
 }
@@ -229,21 +220,13 @@ pub fn Window.mark_gap(edit self, started: Date, now: Date) {
 // Carries on from where an earlier run of the packager stopped. What it listed may not fit other
 // limits, so then only the numbering is kept, and the dates if they're still wanted.
 pub fn Window.resume(edit self, limits: Limits, started: Date) {
-  claim @limits == limits and @next_segment > old @next_segment and @next_part > old @next_part
-  claim every part in @parts { (old @parts).has(part) }
-  claim every segment in @segments { segment.is_gap or (old @segments).has(segment) }
-  claim @is_at_gap_spec()
+  claim @limits == limits and @has_only_added_gaps(old self)
 
   // An outage's gaps reach this run's start, as those of `mark_gap` reach the clock.
   spec began = old @next_date else started
   spec dated_length = if old @next_date is none { 0 } else { (old self).open_length() }
-  claim if @limits.is_switchable {
-    @next_date is some(end)
-      and end == max(started, began + max(dated_length, 0.001))
-      and every segment in @segments {
-        segment.number != old @next_segment or segment.date == began
-      }
-  }
+  spec ended = max(started, began + max(dated_length, 0.001))
+  claim if @limits.is_switchable { @spans(old @next_segment, began, ended) }
 
   // The outage ends as this run starts. It covers the open segment's parts, even if they now go.
   outage = @outage(started, now: started)
@@ -268,6 +251,12 @@ fn Window.outage(self, started: Date, now: Date) -> Outage {
 // outage decide how many gaps there are, and how long.
 fn Window.close_with_gaps(edit self, outage: Outage) {
   proved require @next_date is none or @next_date == outage.begins
+  claim @has_only_added_gaps(old self)
+  claim if @limits.is_switchable {
+    @spans(old @next_segment, outage.begins, outage.begins + outage.length)
+  } else {
+    @segments.last()?.number == old @next_segment
+  }
 
   target = @limits.segment_target
   gap_length = max(@open_length(), target)
@@ -346,6 +335,18 @@ fn Window.expire_segments(edit self, count: Int) {
 fn Window.close_segments(edit self, count: Int, length: Seconds, is_gap: Bool) {
   require count >= 1 and length >= 0
   proved require @limits.is_switchable == (@next_date is not none)
+  claim @next_segment == old @next_segment + count and @next_part == old @next_part
+  claim @next_date == (old @next_date).map(first => first + length * count)
+  claim @segments.last() is some(last) and last.is_gap == is_gap
+  claim every part in @parts { (old @parts).has(part) }
+  claim every segment in @segments {
+    if segment.number < old @next_segment {
+      (old @segments).has(segment)
+    } else {
+      segment.is_gap == is_gap
+        and (segment.number > old @next_segment or segment.date == old @next_date)
+    }
+  }
 
   unlisted = max(count - @limits.capacity, 0)
   @expire_segments(max(@segments.size + count - unlisted - @limits.capacity, 0))
@@ -419,6 +420,21 @@ pub spec fn Window.is_newer_end_of(self, earlier: Window, count: Int) -> Bool {
     and @expired_gaps == earlier.expired_gaps + earlier.segments[..count].count(each => each.is_gap)
     and (@limits, @next_part, @next_segment, @next_date)
       == (earlier.limits, earlier.next_part, earlier.next_segment, earlier.next_date)
+}
+
+// Whether both numbers have moved on to end with a gap, and nothing but gaps is newly listed.
+pub spec fn Window.has_only_added_gaps(self, earlier: Window) -> Bool {
+  @is_at_gap_spec()
+    and @next_segment > earlier.next_segment
+    and @next_part > earlier.next_part
+    and every part in @parts { earlier.parts.has(part) }
+    and every segment in @segments { segment.is_gap or earlier.segments.has(segment) }
+}
+
+// Whether the whole segments from that one on begin and end at these dates.
+pub spec fn Window.spans(self, first: Number, begins: Date, ends: Date) -> Bool {
+  @next_date == ends
+    and every segment in @segments { segment.number != first or segment.date == begins }
 }
 
 // What `is_at_gap` works out, worded apart from it for the claims.
