@@ -37,6 +37,7 @@ pub fn trim(edit window: Window, files: [StoredFile], cap: Cap) -> Trimmed? {
   // A run with a lower cap may have a very long window to trim, so this halves the range each time.
   var too_few = 0, count = window.spare_segments()
   while count - too_few > 1 {
+    // The search stays among the segments that can go.
     invariant 0 <= too_few < count <= window.spare_segments()
 
     // Dropping `too_few` isn't enough, and dropping `count` is, unless no more can go.
