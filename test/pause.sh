@@ -1,10 +1,10 @@
 #!/bin/sh
-# Pauses the built program, $PROGRAM, for longer than --stall-after, while real pipes fill up.
-set -eu
+# Pauses the packager for longer than --stall-after, while real pipes fill up.
+. "$(dirname "$0")/helpers.sh"
 
-# Prints 100 KB a second on standard error. Only the sound one announces more than its first part.
-cat > segmenter <<'END'
-#!/bin/sh
+long_pause() {
+  # It prints 100 KB a second on standard error. Only the sound one goes on after its first part.
+  write_segmenter <<'END'
 noise=$(seq -f '%099g' 100)
 segment=$3 part=$4
 while :; do
@@ -20,26 +20,16 @@ while :; do
   done
 done
 END
-chmod +x segmenter
+  start --out live --segmenter ./segmenter -r sound=1 -r stuck=1
+  eventually grep -q '^#EXT-X-PART:.*part-1.ts' live/sound/playlist.m3u8
+  kill -STOP $packager
+  sleep 6
+  kill -CONT $packager
+  sleep 8
 
-fail() { echo "$*"; grep -v 'segmenter output' log; exit 1; }
+  [ "$(grep -v 'segmenter output' log | grep -c '"sound"')" = 1 ] || fail "the pause was taken for a stall"
+  grep -q '^segment-0.ts' live/sound/playlist.m3u8 || fail "the parts didn't go on"
+  grep -q '"restarted","segment":1,"part":2,.*"stuck"' log || fail "the real stall was missed"
+}
 
-"$PROGRAM" --out live --segmenter ./segmenter -r sound=1 -r stuck=1 2> log &
-packager=$!
-trap 'kill -KILL $packager 2> /dev/null || :' EXIT
-
-tries=0
-until grep -qs '^#EXT-X-PART:.*part-1.ts' live/sound/playlist.m3u8; do
-  tries=$((tries + 1))
-  [ $tries -lt 300 ] || fail "the stream never began"
-  sleep 0.1
-done
-
-kill -STOP $packager
-sleep 6
-kill -CONT $packager
-sleep 8
-
-[ "$(grep -v 'segmenter output' log | grep -c '"sound"')" = 1 ] || fail "the pause was taken for a stall"
-grep -q '^segment-0.ts' live/sound/playlist.m3u8 || fail "the parts didn't go on"
-grep -q '"restarted","segment":1,"part":2,.*"stuck"' log || fail "the real stall was missed"
+scene long_pause
