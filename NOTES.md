@@ -39,7 +39,7 @@ SPEC.md and README.md give the rest.
 - A segment that's held for the current hint is kept as files, and isn't listed. Its files go once a playlist with a later hint has been saved.
 - If a playlist can't be saved, that rendition's segmenter is stopped and none of its files are removed. The failure is logged, and the save is tried every second. Once it works, the segmenter is restarted after a gap. The packager doesn't exit, however long that takes, since the sound renditions must stay on the air.
 - Numbers end at 2^56, and dates run from the year 0 to 9999, which is all that a playlist can print. A window that passes either counts as one that can't be saved.
-- Stopping the packager doesn't end the playlists. Its next run in that folder carries on after a gap, from each rendition's window.json. With another window size or target, only the numbering and any dates carry on. A folder with no window.json begins a new stream if all it has of an old one is parts, or a link or a folder with a segment's name.
+- Stopping the packager doesn't end the playlists. If its next run has another window size or target, only the numbering and any dates carry on. A folder with no window.json begins a new stream if all it has of an old one is parts, or a link or a folder with a segment's name.
 
 ### Folders and links
 - The packager won't start if links make two renditions share a folder, if a rendition's folder is a link that leads out of `--out`, or if its window.json or playlist.m3u8 is a link at all.
@@ -50,7 +50,7 @@ SPEC.md and README.md give the rest.
 - Each listed segment, gaps included, has a date ahead of its parts, and the open segment gets one with its first part. The clock is read in whole milliseconds. Lengths add up exactly, and only the printed date is rounded, down to a millisecond.
 - An outage begins where the open segment does, or at the end of the previous segment if the open one has no part, or at this run's start if nothing has a date yet. It lasts at least 1 ms, and at least as long as the open segment's parts. That holds even if another window size or target drops those parts, but not when the option is being turned on.
 - An outage's gaps are published together, before the restart, and part numbers skip once for them all. While what's left is at least the segment target plus half a second, the next gap is as long as it would be without the option, and the last takes the rest. The first keeps the announced parts, unless there are four or more gaps.
-- After its hint, a playlist reports on each other rendition of this run, in the command line's order, unless that one lists nothing or hasn't been saved yet in this run. A report describes the other's latest successful save, as of when the save of this playlist.m3u8 begins. `LAST-MSN` is its newest listed segment, which may be a gap, or the open one if that has a part. `LAST-PART` is the position of that segment's last part, from 0, and is left out if it has none.
+- After its hint, a playlist reports on each other rendition of this run, in the command line's order, unless that one lists nothing or hasn't been saved yet in this run. A report describes the other's latest successful save, as of when the save of this playlist.m3u8 begins, and no playlist is saved merely because another changed. `LAST-MSN` is its newest listed segment, which may be a gap, or the open one if that has a part. `LAST-PART` is the position of that segment's last part, from 0, and is left out if it has none.
 
 ### With `--max-bytes`
 - A media file counts toward the use whether or not it has been announced. A link or a folder with such a name counts for nothing. If a folder can't be measured, that's logged, and the playlist is saved without a check.
