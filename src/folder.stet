@@ -6,10 +6,10 @@ import json
 import logging
 import tasks
 import ./cap { StoredFile }
+import ./locks { FolderLock, Root }
 import ./media { MediaFile }
 import ./playlist { Name, Report }
 import ./reports { Edges }
-import ./locks { FolderLock, Root }
 import ./window { Window }
 
 // A save that's begun and then abandoned changes nothing, but fails if it isn't allowed.

@@ -12,11 +12,11 @@ import ./cap { Cap }
 import ./dates { Date }
 import ./folder
 import ./index
+import ./locks { FolderLock, InUse, Replaced, Root, SharedFolder }
 import ./log_writer { Pending }
 import ./media { Seconds }
 import ./playlist { BitsPerSecond, Name, Rendition }
 import ./reports { Edges, SavedEdges }
-import ./locks { FolderLock, InUse, Replaced, Root, SharedFolder }
 import ./segmenter
 import ./supervisor { Settings, Supervisor }
 import ./uptime { Stopwatch, Uptime }
@@ -44,8 +44,10 @@ claim never uses Edges.record except [folder.Folder.publish]
 
 // And the supervisor's claims cover every call of `publish`, and every start of a segmenter.
 claim never uses folder.Folder.publish except [supervisor.publish_first, Supervisor.run]
-claim never uses folder.Folder.publish except [supervisor.publish_first, Supervisor.publish]
 claim never uses segmenter.Segmenter.start except [Supervisor.run]
+
+// These two claim that the cap is checked first.
+claim never uses folder.Folder.publish except [supervisor.publish_first, Supervisor.publish]
 
 // Gathers the parts from one segmenter per rendition into low-latency HLS playlists.
 data Options {

@@ -7,9 +7,9 @@ import tasks
 import ./cap { Cap }
 import ./dates { Date }
 import ./folder { Folder, Purpose }
+import ./locks { Root }
 import ./media { Announcement, Number }
 import ./playlist { Name }
-import ./locks { Root }
 import ./segmenter { CannotStart, Job, Segmenter }
 import ./uptime { Uptime }
 import ./window { Limits, Window }

@@ -1,4 +1,5 @@
 // Writes the media files that a fake segmenter announces, and looks at the stream after each.
+// That takes exact timing, so the runs here turn off the simulator's delays for the rest of a test.
 import exec { ScriptStep }
 import io
 import sim
